@@ -1,0 +1,1 @@
+# files: legacy/orchard_pay.py
