@@ -1,0 +1,15 @@
+// Short ways to write records in tests. Days are those of March 2027, and the 1st is a Monday.
+import time { Date }
+import ./spans { Span }
+import ./timesheet { Shift }
+
+pub fn march(day: Int) -> Date { Date.of(2027, 3, day) else panic("March has that day") }
+
+// `start` and `end` are minutes after that day's midnight.
+pub fn span(day: Int, start: Int, end: Int) -> Span {
+  Span { start: day * 1440 + start, end: day * 1440 + end }
+}
+
+pub fn shift(picker: Str, crew: Str, day: Int, start: Int, end: Int) -> Shift {
+  Shift { picker, crew, date: march(day), span: span(day, start, end), line: 0 }
+}

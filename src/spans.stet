@@ -1,0 +1,27 @@
+// Stretches of time, in whole minutes.
+
+// Minutes since the start of 1970 in UTC. The range covers every date that can be written.
+pub type Minute = Int where -5_000_000_000 <= it <= 5_000_000_000
+pub type Minutes = Int where 0 <= it <= 10_000_000_000
+
+// A span leaves out its end, so one span may start at the minute when another ends.
+pub data Span { start: Minute, end: Minute } where start < end
+
+pub spec fn Span.covers(self, minute: Int) -> Bool { @start <= minute < @end }
+
+pub fn Span.minutes(self) -> Minutes { @end - @start }
+
+pub fn Span.minutes_shared_with(self, other: Span) -> Minutes {
+  claim result <= @minutes() and result <= other.minutes()
+  claim (result > 0) == (@start < other.end and other.start < @end)
+
+  max(min(@end, other.end) - max(@start, other.start), 0)
+}
+
+test "shared minutes are those that both spans cover" {
+  span = Span { start: 3, end: 6 }
+  start = each(0..9)
+  other = Span { start, end: start + each(1..9) }
+  expect span.minutes_shared_with(other)
+    == [3, 4, 5].count(minute => other.start <= minute < other.end)
+}

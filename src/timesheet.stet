@@ -1,0 +1,46 @@
+// Who worked in which crew, and when.
+import time { Date }
+import ./spans { Span }
+
+// An unbroken stretch of work in one crew. `line` is where the timesheet's file has it.
+pub data Shift { picker: Text, crew: Text, date: Date, span: Span, line: Int }
+
+// The shifts are in order of picker, and then of time.
+pub type Timesheet { pub readonly shifts: List<Shift> }
+  // No picker is in two crews at once, or twice in one.
+  claim every i in 0..@shifts.size {
+    every j in 0..i { not clashes(@shifts[j], @shifts[i]) }
+  }
+
+pub spec fn clashes(a: Shift, b: Shift) -> Bool {
+  a.picker == b.picker and a.span.start < b.span.end and b.span.start < a.span.end
+}
+
+pub data Clash { earlier: Shift, later: Shift }
+
+pub fn Timesheet.new(shifts: [Shift]) -> Timesheet {
+  claim if succeeds { is_permutation(result.shifts, shifts) }
+  claim if fails Clash { earlier, later } {
+    clashes(earlier, later) and shifts.has(earlier) and shifts.has(later)
+  }
+
+  sorted = shifts.sorted_by(shift => (shift.picker[..], shift.span.start))
+  for at in 1..sorted.size {
+    earlier = sorted[at - 1]
+    later = sorted[at]
+    if earlier.picker == later.picker and later.span.start < earlier.span.end {
+      fail Clash { earlier, later }
+    }
+  }
+
+  Timesheet { shifts: sorted }
+}
+
+// Whatever the minute, at most one shift has a picker at work in it.
+pub proof fn no_minute_counts_twice(sheet: Timesheet, i: Size, j: Size, minute: Int) {
+  require i < sheet.shifts.size, j < sheet.shifts.size
+  require sheet.shifts[i].picker == sheet.shifts[j].picker
+  require sheet.shifts[i].span.covers(minute), sheet.shifts[j].span.covers(minute)
+
+  claim i == j
+}
