@@ -1,5 +1,7 @@
 // Short ways to write records in tests. Days are those of March 2027, and the 1st is a Monday.
 import time { Date }
+import ./bins { Bin }
+import ./money { Price }
 import ./spans { Span }
 import ./timesheet { Shift }
 
@@ -12,4 +14,17 @@ pub fn span(day: Int, start: Int, end: Int) -> Span {
 
 pub fn shift(picker: Str, crew: Str, day: Int, start: Int, end: Int) -> Shift {
   Shift { picker, crew, date: march(day), span: span(day, start, end), line: 0 }
+}
+
+pub fn bin(price: Price, crew: Str, day: Int, start: Int, end: Int) -> Bin {
+  Bin {
+    ticket: "1",
+    grade: "export",
+    price,
+    crew,
+    first_day: march(day),
+    last_day: march(day + (end - 1) / 1440),
+    span: span(day, start, end),
+    line: 0,
+  }
 }
