@@ -60,7 +60,6 @@ pub fn Workday.new(
 }
 
 pub fn Workday.paid_minutes(self) -> Int { @worked + @break_minutes }
-pub fn Workday.earned(self) -> Money { @bin_pay + @break_pay }
 
 // `shifts` are one picker's on one day, in order of time.
 fn from_shifts(shifts: [Shift], bin_pay: Earnings, rate: HourlyRate) -> Workday {
