@@ -1,0 +1,106 @@
+// Reads the names, dates and times in a CSV file, and says which line a mistake is on.
+import csv
+import time { Date, TimeOfDay }
+import tzdata
+import unicode
+import zone { LocalTime, Zone }
+import ./spans { Minute, Span }
+
+pub data Mistake { line: Int, message: Text }
+
+// One spelling for each name, so that "ana" and "Ana" can't pass for two people.
+pub type Spellings { by_key: Map<Text, Text> = Map() }
+
+pub fn Spellings.new() -> Spellings { Spellings {} }
+
+pub fn name_key(name: Str) -> Text { unicode.name_key(unicode.words(name).list().join(" ")) }
+
+// Returns the first spelling that was seen of this name.
+pub fn Spellings.of(edit self, name: Str) -> Text { @by_key.get_or_insert(name_key(name), name) }
+
+pub type Sheet { reader: csv.Reader, zone: Zone }
+
+// The file may have other columns too, and in any order.
+pub fn Sheet.open(text: Str, columns: [Str]) -> Sheet {
+  var reader = csv.named_reader(text, ',') catch e { fail not_csv(e) }
+  reader.rename_columns(name => name.trim().lower_ascii()) catch e { fail not_csv(e) }
+  for column in columns {
+    if not reader.names.has(column) {
+      fail Mistake { line: 1, message: "there's no column named {column}" }
+    }
+  }
+
+  Sheet { reader, zone: tzdata.load("Pacific/Auckland") else panic("tzdata has New Zealand") }
+}
+
+fn not_csv(problem: csv.ParseError) -> Mistake {
+  Mistake { line: problem.line, message: "{problem.kind.message()}" }
+}
+
+// Moves to the next row that has anything in it, or returns false if none is left.
+pub fn Sheet.next(edit self) -> Bool {
+  while (@reader.next() catch e { fail not_csv(e) }) {
+    if not @reader.row.all(cell => cell.is_blank()) { return true }
+  }
+
+  false
+}
+
+pub fn Sheet.line(self) -> Int { @reader.line }
+
+pub fn Sheet.mistake(self, message: Str) -> Mistake { Mistake { line: @line(), message } }
+
+// A column that the file doesn't have counts as blank.
+pub fn Sheet.is_blank(self, column: Str) -> Bool {
+  unicode.trim(@reader.get(column) else "").is_empty()
+}
+
+pub fn Sheet.text(self, column: Str) -> Text {
+  text = unicode.trim(@reader.get(column) else "")
+  if text.is_empty() { fail @mistake("{column} is blank") }
+  if text.chars.any(char => char.is_unsafe_to_print()) {
+    fail @mistake("{column} has a control character in it")
+  }
+
+  text
+}
+
+// The calendar's first and last years are refused, so that a whole period fits around any date.
+pub fn Sheet.date(self, column: Str) -> Date {
+  text = @text(column)
+  if Date.parse(text) is some(date) and 0 < date.year < 9999 { return date }
+  fail @mistake("{column} should be a date such as 2027-03-01, but is \"{text}\"")
+}
+
+// Reads the columns start and end, which are New Zealand clock times on these two dates.
+pub fn Sheet.span(self, first_day: Date, last_day: Date) -> Span {
+  start = @minute("start", first_day)
+  end = @minute("end", last_day)
+  if end <= start { fail @mistake("the end isn't after the start") }
+  Span { start, end }
+}
+
+fn Sheet.minute(self, column: Str, date: Date) -> Minute {
+  text = @text(column)
+  local = local_time(date, text)
+    else fail @mistake("{column} should be a time such as 07:30, but is \"{text}\"")
+
+  match @zone.to_moment(local) {
+    :unique(moment) => moment.seconds().floor_div(60)
+    :ambiguous(_, _) => fail @mistake("{text} came twice on {date}, when the clocks went back")
+    :skipped(_, _) => fail @mistake("there was no {text} on {date}, when the clocks went forward")
+  }
+}
+
+fn local_time(date: Date, text: Str) -> LocalTime? {
+  (hours, some(minutes)) = text.cut(':') else return none
+  if hours.size > 2 or minutes.size != 2 { return none }
+  if text == "24:00" {
+    return LocalTime { date: try date.plus_days(1), time: TimeOfDay.from_ms_since_midnight(0) }
+  }
+
+  LocalTime {
+    date,
+    time: try TimeOfDay.of(try hours.parse_digits(10), try minutes.parse_digits(10), 0),
+  }
+}

@@ -1,0 +1,50 @@
+// The minutes in a row of date, start and end, or what's wrong with it.
+fn read(row: Str) -> Text {
+  {
+    var sheet = Sheet.open("date,start,end\n{row}\n", ["date", "start", "end"])
+    expect sheet.next()
+    date = sheet.date("date")
+    "{sheet.span(date, date).minutes()}"
+  } catch mistake {
+    mistake.message
+  }
+}
+
+test read {
+  "2027-03-01, 7:00 ,09:30"    => "150"
+  "2027-03-01,23:00,24:00"     => "60"
+  "2027-03-01,09:00,09:00"     => "the end isn't after the start"
+  "2027-03-01,22:00,02:00"     => "the end isn't after the start"
+  "2027-03-01,09:00,"          => "end is blank"
+  "2027-03-01,09:00,24:01"     => `end should be a time such as 07:30, but is "24:01"`
+  "2027-03-01,9:5,10:00"       => `start should be a time such as 07:30, but is "9:5"`
+  "2027-03-01,\u{1b}[2J,10:00" => "start has a control character in it"
+  "2027-02-29,09:00,10:00"     => `date should be a date such as 2027-03-01, but is "2027-02-29"`
+  "9999-12-31,09:00,10:00"     => `date should be a date such as 2027-03-01, but is "9999-12-31"`
+}
+
+test "minutes are those that really passed when the clocks changed" {
+  expect read("2027-04-04,01:00,04:00") == "240"
+  expect read("2027-09-26,01:00,04:00") == "120"
+  expect read("2027-04-04,02:30,04:00")
+    == "02:30 came twice on 2027-04-04, when the clocks went back"
+  expect read("2027-09-26,02:30,04:00")
+    == "there was no 02:30 on 2027-09-26, when the clocks went forward"
+}
+
+test "a spreadsheet's marks, headings and empty rows are accepted" {
+  var sheet = Sheet.open("\u{feff}Note, Picker\r\n,\r\nlate,\"Li, Mei\"\r\n", ["picker"])
+  expect sheet.next() and sheet.text("picker") == "Li, Mei" and sheet.line() == 3
+  expect not sheet.next()
+}
+
+test "a missing column is a mistake, even with no rows" {
+  expect Sheet.open(each("", "crew\n"), ["picker"]) fails Mistake { line: 1, .. }
+}
+
+test "case, spacing and how a macron was typed don't make a new name" {
+  var names = Spellings.new()
+  expect names.of("Hēmi Tane") == "Hēmi Tane"
+  expect names.of(each("hēmi  TANE", "He\u{304}mi\u{a0}Tane")) == "Hēmi Tane"
+  expect names.of("Hemi Tane") == "Hemi Tane"
+}
