@@ -1,0 +1,74 @@
+// Reads the orchard's two files: the timesheet and the bins.
+import ./bins { Bin, SharedBin }
+import ./money { Price }
+import ./older { Older }
+import ./sheets { Mistake, Sheet, Spellings }
+import ./timesheet { Clash, Shift, Timesheet }
+
+pub fn read_timesheet(text: Str) -> Timesheet {
+  var sheet = Sheet.open(text, ["picker", "crew", "date", "start", "end"])
+  var pickers = Spellings.new(), crews = Spellings.new(), shifts = List<Shift>()
+  while sheet.next() {
+    date = sheet.date("date")
+    shifts.push(Shift {
+      picker: pickers.of(sheet.text("picker")),
+      crew: crews.of(sheet.text("crew")),
+      date,
+      span: sheet.span(date, date),
+      line: sheet.line(),
+    })
+  }
+
+  Timesheet.new(shifts) catch clash { fail clash_mistake(clash) }
+}
+
+fn clash_mistake(clash: Clash) -> Mistake {
+  earlier = clash.earlier
+  Mistake {
+    line: clash.later.line,
+    message: "{earlier.picker} is already in crew {earlier.crew} at that time (line {earlier.line})",
+  }
+}
+
+// Prices each bin by the older module, and shares it among those who worked on it.
+pub fn read_bins(text: Str, worked: Timesheet) -> List<SharedBin> {
+  var crews = Spellings.new()
+  for shift in worked.shifts { _ = crews.of(shift.crew) }
+
+  var sheet = Sheet.open(text, ["bin", "grade", "crew", "date", "start", "end"])
+  var listed = List<Bin>(), lines_by_ticket = Map<Text, Int>(), prices = Map<Text, Price>()
+  while sheet.next() {
+    ticket = sheet.text("bin")
+    first_line = lines_by_ticket.get_or_insert(sheets.name_key(ticket), sheet.line())
+    if first_line != sheet.line() {
+      fail sheet.mistake("bin {ticket} is already listed (line {first_line})")
+    }
+
+    grade = sheet.text("grade")
+    first_day = sheet.date("date")
+    last_day = if sheet.is_blank("end_date") { first_day } else { sheet.date("end_date") }
+    listed.push(Bin {
+      ticket,
+      grade,
+      price: prices.get_or_insert_by(grade, () => price_of(grade, sheet)),
+      crew: crews.of(sheet.text("crew")),
+      first_day,
+      last_day,
+      span: sheet.span(first_day, last_day),
+      line: sheet.line(),
+    })
+  }
+
+  bins.share_all(listed, worked) catch idle {
+    fail Mistake {
+      line: idle.bin.line,
+      message: "nobody in crew {idle.bin.crew} worked on bin {idle.bin.ticket} on {idle.date}",
+    }
+  }
+}
+
+fn price_of(grade: Str, sheet: Sheet) -> Price {
+  Older.bin_price(grade) catch older.UnknownGrade(unknown) {
+    fail sheet.mistake("the grade {grade} has no price (these do: {unknown.known.join(", ")})")
+  }
+}

@@ -1,0 +1,50 @@
+const shifts = """
+  picker,crew,date,start,end
+  Ana,North,2027-03-01,07:00,12:00
+  Ben,north,2027-03-02,07:00,12:00
+  """
+
+fn bins_from(rows: Str) -> List<SharedBin> {
+  read_bins("bin,grade,crew,date,start,end,end_date\n{rows}", read_timesheet(shifts))
+}
+
+test "bins have the older module's prices" {
+  shared = bins_from(
+    "1,Export,NORTH,2027-03-01,07:00,08:00,\n2,juice,North,2027-03-01,11:45,08:00,2027-03-02"
+  )
+  amounts =
+    shared.flat_map(each_bin => each_bin.shares.map(share => "{share.work.picker} {share.amount}"))
+  expect amounts == ["Ana 45.50", "Ana 5.00", "Ben 20.00"]
+}
+
+test "spelling a name differently doesn't get a picker into two crews" {
+  expect read_timesheet("{shifts}\n ANA,South,2027-03-01,11:59,13:00") fails Mistake {
+    line: 4,
+    message: "Ana is already in crew North at that time (line 2)",
+  }
+}
+
+test "a bin can't be paid twice" {
+  expect bins_from(
+    "a1,juice,North,2027-03-01,07:00,08:00,\nA1,juice,North,2027-03-01,08:00,09:00,"
+  ) fails Mistake { line: 3, message: "bin A1 is already listed (line 2)" }
+}
+
+test "a bin needs a grade that has a price, and someone to pay" {
+  expect bins_from("1,gold,North,2027-03-01,07:00,08:00,") fails Mistake {
+    line: 2,
+    message: "the grade gold has no price (these do: premium, export, local, juice)",
+  }
+
+  expect bins_from("1,juice,South,2027-03-01,07:00,08:00,") fails Mistake {
+    line: 2,
+    message: "nobody in crew South worked on bin 1 on 2027-03-01",
+  }
+}
+
+test "a bin can't end on a day before it starts" {
+  expect bins_from("1,juice,North,2027-03-02,07:00,08:00,2027-03-01") fails Mistake {
+    line: 2,
+    message: "the end isn't after the start",
+  }
+}
