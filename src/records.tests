@@ -48,3 +48,21 @@ test "a bin can't end on a day before it starts" {
     message: "the end isn't after the start",
   }
 }
+
+const sample_shifts: [u8] = embed "../sample/shifts.csv"
+const sample_bins: [u8] = embed "../sample/bins.csv"
+
+test "a damaged file is read or refused, and never crashes" (is_bins: Bool, at: u16, byte: u8?) {
+  var files = [copy sample_shifts, copy sample_bins]
+  edit damaged = files[if is_bins { 1 } else { 0 }]
+  index = Int(at) % damaged.size
+  if byte is some(new_byte) { damaged[index] = new_byte } else { damaged.truncate(index) }
+
+  _ = read_bins(
+    files[1].utf8_lossy(),
+    read_timesheet(files[0].utf8_lossy()),
+  ) catch Mistake(mistake) {
+    expect mistake.line >= 1
+    return
+  }
+}
