@@ -3,18 +3,40 @@ import cli
 import glue
 import io
 import system
+import time { Date }
 import ./bins { SharedBin }
+import ./money { HourlyRate }
+import ./periods { Calendar, Length }
 import ./records
 import ./reports
 import ./sheets { Mistake }
 import ./timesheet { Timesheet }
+import ./top_ups { PeriodPay }
+import ./workdays
 
 // Works out orchard pickers' pay from two CSV files. SHIFTS has the columns picker, crew, date,
 // start and end. BINS has bin, grade, crew, date, start and end, and may have end_date.
 type Command =
-  | shares(shifts: cli.File, bins: cli.File)  // show how each bin is shared
+  | payslips(shifts: cli.File, bins: cli.File, Terms)  // print each picker's payslip
+  | shares(shifts: cli.File, bins: cli.File)           // show how each bin is shared
+
+data Terms {
+  rate: HourlyRate,       // the guaranteed dollars an hour
+  period: Length = :day,  // the checking period
+  period_start: Date?,    // the first day of any one period (weeks otherwise start on Monday)
+} where period != :fortnight or period_start is not none, "a fortnight needs --period-start"
 
 Command is cli.Cli
+
+Terms is cli.Cli {
+  rate as "--rate DOLLARS", period as "--period", period_start as "--period-start DATE"
+}
+
+const a_monday = Date { year: 2024, month: 1, day: 1 }
+
+fn Terms.calendar(self) -> Calendar {
+  Calendar { length: @period, start: @period_start else a_monday }
+}
 
 // The ways that a run can fail. Each one holds the message for the user.
 type Failure = wrong_record(Text) | read_failed(Text) | write_failed(Text) | older_failed(Text)
@@ -49,8 +71,14 @@ fn read_records(shifts_file: cli.File, bins_file: cli.File) -> Records {
   Records { sheet, bins: shared_bins }
 }
 
+fn Records.pay(self, terms: Terms) -> List<PeriodPay> {
+  top_ups.by_period(workdays.all(@sheet, @bins, terms.rate), terms.calendar(), terms.rate)
+}
+
 fn run(command: Command) {
   report = match command {
+    :payslips(shifts, bins_file, terms) =>
+      reports.payslips(read_records(shifts, bins_file).pay(terms), terms.period)
     :shares(shifts, bins_file) => reports.shares(read_records(shifts, bins_file).bins)
   }
 

@@ -42,6 +42,58 @@ test "shares lists each bin's shares beside its price" with scenarios {
   with_tool(() => expect_report("shares shifts bins", report))
 }
 
+test "a payslip has each day's bins, breaks and top-up" with scenarios {
+  report = """
+    Payslip for Ana
+    Guaranteed $24.00 an hour, checked each day
+    Date        Worked  Rest    Bins  Breaks  Top-up   Total
+    2027-03-01    5:00  0:10  143.00    4.77    0.00  147.77
+    2027-03-02    1:00  0:00    0.00    0.00   24.00   24.00
+    Gross pay     6:00  0:10  143.00    4.77   24.00  171.77
+
+    Payslip for Ben
+    Guaranteed $24.00 an hour, checked each day
+    Date        Worked  Rest   Bins  Breaks  Top-up  Total
+    2027-03-01    0:20  0:00  13.00    0.00    0.00  13.00
+    Gross pay     0:20  0:00  13.00    0.00    0.00  13.00
+    """
+
+  with_tool(() => expect_report("payslips shifts bins --rate 24", report))
+}
+
+test "a week has one top-up, and starts on Monday or the chosen day" with scenarios {
+  week = """
+    Date                      Worked  Rest    Bins  Breaks  Top-up   Total
+      2027-03-01                5:00  0:10  143.00    4.77
+      2027-03-02                1:00  0:00    0.00    0.00
+    2027-03-01 to 2027-03-07    6:00  0:10  143.00    4.77    0.23  148.00
+    Gross pay                   6:00  0:10  143.00    4.77    0.23  148.00
+    """
+
+  with_tool(() => {
+    weekly = "payslips shifts bins --rate 24 --period week"
+    expect run_command(weekly).stdout.contains(week)
+    expect run_command("{weekly} --period-start 2027-01-05").stdout
+      .contains("2027-03-02 to 2027-03-08    1:00  0:00    0.00    0.00   24.00   24.00")
+  })
+}
+
+test "terms that are missing or make no sense are refused" with scenarios {
+  terms = each(
+    "",
+    "--rate 0",
+    "--rate=-24",
+    "--rate 23.955",
+    "--rate 1000000.01",
+    "--rate 24 --period month",
+    "--rate 24 --period fortnight",
+  )
+  with_tool(() => {
+    expect run_command("payslips shifts bins {terms}")
+      is CommandResult { exit_code: 2, stdout: "", .. }
+  })
+}
+
 test "a wrong record or a missing file is named, and nothing is printed" with scenarios {
   with_tool(() => {
     expect_failure("shares shifts none", 2, "none: no such file or folder")

@@ -1,6 +1,9 @@
 // Lays out what the commands print.
 import unicode { Align }
 import ./bins { SharedBin }
+import ./periods { Length }
+import ./top_ups { Pay, PeriodPay }
+import ./workdays { Workday }
 
 // A table whose first columns hold words, and the rest numbers.
 fn columns(rows: [List<Text>], word_columns: Int) -> Text {
@@ -28,4 +31,39 @@ pub fn shares(shared_bins: [SharedBin]) -> Text {
   }
 
   columns(rows, 4)
+}
+
+// `pay` has each picker's periods together, and in order.
+pub fn payslips(pay: [PeriodPay], length: Length) -> Text {
+  pay.chunks_by(period => period.picker[..]).map(own => payslip(own, length)).join("\n")
+}
+
+fn payslip(own: [PeriodPay], length: Length) -> Text {
+  var rows: List<List<Text>> = [["Date", "Worked", "Rest", "Bins", "Breaks", "Top-up", "Total"]]
+  for pay in own {
+    // A top-up belongs to a whole period, so the days of a longer one are listed without it.
+    if length != :day {
+      for day in pay.days {
+        rows.push(["  {day.date}"] + time_cells([day]) + ["{day.bin_pay}", "{day.break_pay}"])
+      }
+    }
+
+    rows.push(["{pay.period}"] + time_cells(pay.days) + pay_cells(pay.due()))
+  }
+
+  gross = Pay.sum(own.map(pay => pay.due()))
+  rows.push(["Gross pay"] + time_cells(own.flat_map(pay => pay.days)) + pay_cells(gross))
+
+  terms = "Guaranteed ${own[0].rate} an hour, checked each {length.name}"
+  "Payslip for {own[0].picker}\n{terms}\n{columns(rows, 1)}"
+}
+
+fn time_cells(days: [Workday]) -> List<Text> {
+  [hours(days.sum(day => Int(day.worked))), hours(days.sum(day => Int(day.break_minutes)))]
+}
+
+fn hours(minutes: Int) -> Text { "{minutes / 60}:{(minutes % 60).zero_pad(2)}" }
+
+fn pay_cells(pay: Pay) -> List<Text> {
+  ["{pay.bins}", "{pay.breaks}", "{pay.top_up}", "{pay.total()}"]
 }

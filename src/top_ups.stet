@@ -30,6 +30,14 @@ pub data Pay { bins: Money = 0, breaks: Money = 0, top_up: Money = 0 }
 
 pub fn Pay.total(self) -> Money { @bins + @breaks + @top_up }
 
+pub fn Pay.sum(parts: [Pay]) -> Pay {
+  Pay {
+    bins: parts.sum(pay => pay.bins),
+    breaks: parts.sum(pay => pay.breaks),
+    top_up: parts.sum(pay => pay.top_up),
+  }
+}
+
 fn PeriodPay.new(picker: Str, period: Period, days: [Workday], rate: HourlyRate) -> PeriodPay {
   claim result.picker == picker and result.period == period
   claim identical(result.days, days) and result.rate == rate
