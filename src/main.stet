@@ -5,6 +5,7 @@ import io
 import system
 import time { Date }
 import ./bins { SharedBin }
+import ./comparisons { Comparison }
 import ./money { HourlyRate }
 import ./periods { Calendar, Length }
 import ./records
@@ -18,7 +19,9 @@ import ./workdays
 // start and end. BINS has bin, grade, crew, date, start and end, and may have end_date.
 type Command =
   | payslips(shifts: cli.File, bins: cli.File, Terms)  // print each picker's payslip
-  | shares(shifts: cli.File, bins: cli.File)           // show how each bin is shared
+  // set each picker's pay beside the older calculation's
+  | compare(shifts: cli.File, bins: cli.File, Terms)
+  | shares(shifts: cli.File, bins: cli.File)  // show how each bin is shared
 
 data Terms {
   rate: HourlyRate,       // the guaranteed dollars an hour
@@ -75,10 +78,18 @@ fn Records.pay(self, terms: Terms) -> List<PeriodPay> {
   top_ups.by_period(workdays.all(@sheet, @bins, terms.rate), terms.calendar(), terms.rate)
 }
 
+fn Records.compared(self, terms: Terms) -> List<Comparison> {
+  comparisons.with_older(@pay(terms), @sheet, @bins, terms.calendar(), terms.rate) catch e {
+    fail Failure.older_failed(e.message)
+  }
+}
+
 fn run(command: Command) {
   report = match command {
     :payslips(shifts, bins_file, terms) =>
       reports.payslips(read_records(shifts, bins_file).pay(terms), terms.period)
+    :compare(shifts, bins_file, terms) =>
+      reports.comparison(read_records(shifts, bins_file).compared(terms))
     :shares(shifts, bins_file) => reports.shares(read_records(shifts, bins_file).bins)
   }
 

@@ -1,8 +1,8 @@
 // These tests run the real main, and the real Python, on a simulated machine.
 import glue
 import server/scenarios { CommandResult, run_command, start_command, write_file }
-import ./money { Price }
-import ./older { Older }
+import ./money { HourlyRate, Price }
+import ./older { CrewTime, FullBin, Older, Paid }
 
 const shifts = """
   picker,crew,date,start,end
@@ -78,6 +78,20 @@ test "a week has one top-up, and starts on Monday or the chosen day" with scenar
   })
 }
 
+test "compare sets each part of the pay beside the older calculation's" with scenarios {
+  report = """
+    Picker            Bins  Breaks  Top-up   Total
+    Ana     older    78.00    4.00   62.00  144.00
+            new     143.00    4.77   24.00  171.77
+            change   65.00    0.77  -38.00   27.77
+    Ben     older    78.00    0.00    0.00   78.00
+            new      13.00    0.00    0.00   13.00
+            change  -65.00    0.00    0.00  -65.00
+    """
+
+  with_tool(() => expect_report("compare shifts bins --rate 24", report))
+}
+
 test "terms that are missing or make no sense are refused" with scenarios {
   terms = each(
     "",
@@ -108,14 +122,28 @@ test "a wrong record or a missing file is named, and nothing is printed" with sc
   })
 }
 
+// It can price no bin, and its pay runs pay nobody.
 type BrokenModule {}
 
 BrokenModule is Older {
   fn bin_price(self, _grade: Str) -> Price { fail glue.LibraryError { message: "broken" } }
+
+  fn pay_run(self, _shifts: [CrewTime], _bins: [FullBin], _rate: HourlyRate) -> Map<Text, Paid> {
+    Map()
+  }
 }
 
 test "a fault in the older module stops the run" with scenarios, Older = BrokenModule {} {
-  with_tool(() => expect_failure("shares shifts bins", 4, "the older calculation failed: broken"))
+  with_tool(() => {
+    expect_failure("shares shifts bins", 4, "the older calculation failed: broken")
+
+    write_file("no-bins", "bin,grade,crew,date,start,end")
+    expect_failure(
+      "compare shifts no-bins --rate 24",
+      4,
+      "the older calculation failed: it has no pay for Ana in 2027-03-01",
+    )
+  })
 }
 
 test "a reader that goes away ends the tool with 141" with scenarios {

@@ -3,7 +3,7 @@
 from decimal import Decimal
 
 import orchard_pay
-from stet import UnknownGrade
+from stet import Paid, UnknownGrade
 
 
 def dollars(cents):
@@ -15,3 +15,15 @@ def bin_price(grade):
         return dollars(orchard_pay.bin_price(grade))
     except orchard_pay.UnknownGrade:
         raise UnknownGrade(list(orchard_pay.BIN_PRICES)) from None
+
+
+def pay_run(shifts, bins, rate):
+    pay = orchard_pay.pay_run(
+        [orchard_pay.Shift(shift.picker, shift.crew, shift.day, shift.minutes) for shift in shifts],
+        [orchard_pay.Bin(full_bin.grade, full_bin.crew, full_bin.day) for full_bin in bins],
+        int(rate.scaleb(2)),
+    )
+    return {
+        picker: Paid(dollars(paid.bins), dollars(paid.breaks), dollars(paid.top_up))
+        for picker, paid in pay.items()
+    }

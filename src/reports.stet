@@ -1,6 +1,7 @@
 // Lays out what the commands print.
 import unicode { Align }
 import ./bins { SharedBin }
+import ./comparisons { Comparison }
 import ./periods { Length }
 import ./top_ups { Pay, PeriodPay }
 import ./workdays { Workday }
@@ -66,4 +67,24 @@ fn hours(minutes: Int) -> Text { "{minutes / 60}:{(minutes % 60).zero_pad(2)}" }
 
 fn pay_cells(pay: Pay) -> List<Text> {
   ["{pay.bins}", "{pay.breaks}", "{pay.top_up}", "{pay.total()}"]
+}
+
+// `compared` has each picker's periods together.
+pub fn comparison(compared: [Comparison]) -> Text {
+  var rows: List<List<Text>> = [["Picker", "", "Bins", "Breaks", "Top-up", "Total"]]
+  for own in compared.chunks_by(period => period.now.picker[..]) {
+    before = Pay.sum(own.map(period => period.paid))
+    now = Pay.sum(own.map(period => period.now.due()))
+    change = Pay {
+      bins: now.bins - before.bins,
+      breaks: now.breaks - before.breaks,
+      top_up: now.top_up - before.top_up,
+    }
+
+    rows.push([own[0].now.picker, "older"] + pay_cells(before))
+    rows.push(["", "new"] + pay_cells(now))
+    rows.push(["", "change"] + pay_cells(change))
+  }
+
+  columns(rows, 2)
 }

@@ -1,0 +1,57 @@
+// Sets each period's pay beside what the older calculation paid for it.
+import glue
+import ./bins { SharedBin }
+import ./money { HourlyRate }
+import ./older { CrewTime, FullBin, Older, Paid }
+import ./periods { Calendar, Period }
+import ./timesheet { Timesheet }
+import ./top_ups { Pay, PeriodPay }
+
+pub data Comparison { now: PeriodPay, paid: Pay }
+
+data PayRun { shifts: List<CrewTime> = [], bins: List<FullBin> = [] }
+
+// The older module has one pay run for each checking period, and pays for a bin on the day when
+// it's finished.
+fn pay_runs(sheet: Timesheet, shared_bins: [SharedBin], calendar: Calendar) -> Map<Period, PayRun> {
+  var runs = Map<Period, PayRun>()
+  for shift in sheet.shifts {
+    edit run = runs.get_or_insert(calendar.period_of(shift.date), PayRun {})
+    day = shift.date.day_number()
+    run.shifts.push(CrewTime {
+      picker: shift.picker,
+      crew: shift.crew,
+      day,
+      minutes: shift.span.minutes(),
+    })
+  }
+
+  for shared in shared_bins {
+    bin = shared.bin
+    edit run = runs.get_or_insert(calendar.period_of(bin.last_day), PayRun {})
+    run.bins.push(FullBin { grade: bin.grade, crew: bin.crew, day: bin.last_day.day_number() })
+  }
+
+  runs
+}
+
+// Returns a comparison for each item of `pay`, in the same order.
+pub fn with_older(
+  pay: [PeriodPay],
+  sheet: Timesheet,
+  shared_bins: [SharedBin],
+  calendar: Calendar,
+  rate: HourlyRate,
+) -> List<Comparison> {
+  var paid_by_period = Map<Period, Map<Text, Paid>>()
+  for period, run in pay_runs(sheet, shared_bins, calendar) {
+    paid_by_period[period] = Older.pay_run(run.shifts, run.bins, rate)
+  }
+
+  pay.map(now => {
+    paid = paid_by_period[now.period].get(now.picker)
+      else fail glue.LibraryError { message: "it has no pay for {now.picker} in {now.period}" }
+
+    Comparison { now, paid: Pay { bins: paid.bins, breaks: paid.breaks, top_up: paid.top_up } }
+  })
+}
