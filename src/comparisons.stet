@@ -1,13 +1,46 @@
 // Sets each period's pay beside what the older calculation paid for it.
 import glue
 import ./bins { SharedBin }
-import ./money { HourlyRate }
+import ./money { HourlyRate, Money }
 import ./older { CrewTime, FullBin, Older, Paid }
 import ./periods { Calendar, Period }
 import ./timesheet { Timesheet }
 import ./top_ups { Pay, PeriodPay }
 
 pub data Comparison { now: PeriodPay, paid: Pay }
+
+pub spec fn Comparison.cents_paid(self) -> Int {
+  @paid.bins.units + @paid.breaks.units + @paid.top_up.units
+}
+
+// This is negative if the older calculation paid more than was due.
+pub spec fn Comparison.cents_missing(self) -> Int {
+  top_ups.cents_earned(@now.days) + @now.top_up.units - @cents_paid()
+}
+
+pub fn Comparison.shortfall(self) -> Money {
+  claim result.units == max(@cents_missing(), 0)
+
+  // Once it's paid, the picker has had the guarantee for this period.
+  claim top_ups.meets_guarantee(@cents_paid() + result.units, @now.days, @now.rate)
+
+  max(@now.due().total() - @paid.total(), 0)
+}
+
+// The part of the shortfall that it takes just to reach the guarantee.
+pub fn Comparison.below_guarantee(self) -> Money {
+  guaranteed: Money = money.wages(@now.rate, @now.days.sum(day => day.paid_minutes()))
+  max(guaranteed - @paid.total(), 0)
+}
+
+pub fn owed(compared: [Comparison]) -> Money {
+  // A period that was overpaid takes nothing off what's owed for another.
+  claim result.units == compared.sum(period => max(period.cents_missing(), 0))
+
+  var total: Money = 0
+  for period in compared { total += period.shortfall() }
+  total
+}
 
 data PayRun { shifts: List<CrewTime> = [], bins: List<FullBin> = [] }
 

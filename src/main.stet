@@ -19,9 +19,10 @@ import ./workdays
 // start and end. BINS has bin, grade, crew, date, start and end, and may have end_date.
 type Command =
   | payslips(shifts: cli.File, bins: cli.File, Terms)  // print each picker's payslip
-  // set each picker's pay beside the older calculation's
+  // compare with the older calculation
   | compare(shifts: cli.File, bins: cli.File, Terms)
-  | shares(shifts: cli.File, bins: cli.File)  // show how each bin is shared
+  | shortfalls(shifts: cli.File, bins: cli.File, Terms)  // list the periods that it underpaid
+  | shares(shifts: cli.File, bins: cli.File)             // show how each bin is shared
 
 data Terms {
   rate: HourlyRate,       // the guaranteed dollars an hour
@@ -90,6 +91,8 @@ fn run(command: Command) {
       reports.payslips(read_records(shifts, bins_file).pay(terms), terms.period)
     :compare(shifts, bins_file, terms) =>
       reports.comparison(read_records(shifts, bins_file).compared(terms))
+    :shortfalls(shifts, bins_file, terms) =>
+      reports.shortfalls(read_records(shifts, bins_file).compared(terms))
     :shares(shifts, bins_file) => reports.shares(read_records(shifts, bins_file).bins)
   }
 

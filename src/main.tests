@@ -92,6 +92,35 @@ test "compare sets each part of the pay beside the older calculation's" with sce
   with_tool(() => expect_report("compare shifts bins --rate 24", report))
 }
 
+test "shortfalls are listed by period, and an overpayment offsets nothing" with scenarios {
+  // The older calculation overpays Ana on the 3rd, when she leaves Ben to fill a bin alone.
+  report = """
+    Picker    Period        Paid     Due   Owed  Below guarantee
+    Ana       2027-03-01  120.00  147.77  27.77             4.00
+    Ana       total                       27.77             4.00
+    Ben       2027-03-03   26.00   52.00  26.00             0.00
+    Ben       total                       26.00             0.00
+    Everyone  total                       53.77             4.00
+    """
+
+  with_tool(() => {
+    write_file(
+      "shifts",
+      "{shifts}\nAna,North,2027-03-03,07:00,07:05\nBen,North,2027-03-03,07:00,08:00",
+    )
+    write_file("bins", "{bin_tickets}\n4,premium,North,2027-03-03,07:05,08:00")
+    expect_report("shortfalls shifts bins --rate 24", report)
+  })
+}
+
+test "a picker who was paid in full has no shortfall" with scenarios {
+  with_tool(() => {
+    write_file("shifts", "picker,crew,date,start,end\nAna,North,2027-03-01,07:00,08:00")
+    write_file("bins", "bin,grade,crew,date,start,end")
+    expect_report("shortfalls shifts bins --rate 24", "No shortfalls.")
+  })
+}
+
 test "terms that are missing or make no sense are refused" with scenarios {
   terms = each(
     "",

@@ -88,3 +88,29 @@ pub fn comparison(compared: [Comparison]) -> Text {
 
   columns(rows, 2)
 }
+
+// `compared` has each picker's periods together.
+pub fn shortfalls(compared: [Comparison]) -> Text {
+  underpaid = compared.filter(period => period.shortfall() > 0)
+  if underpaid.is_empty() { return "No shortfalls.\n" }
+
+  var rows: List<List<Text>> = [["Picker", "Period", "Paid", "Due", "Owed", "Below guarantee"]]
+  for own in underpaid.chunks_by(period => period.now.picker[..]) {
+    for period in own {
+      now = period.now
+      rows.push(
+        [now.picker, "{now.period}", "{period.paid.total()}", "{now.due().total()}"]
+          + owed_cells([period])
+      )
+    }
+
+    rows.push([own[0].now.picker, "total", "", ""] + owed_cells(own))
+  }
+
+  rows.push(["Everyone", "total", "", ""] + owed_cells(underpaid))
+  columns(rows, 2)
+}
+
+fn owed_cells(compared: [Comparison]) -> List<Text> {
+  ["{comparisons.owed(compared)}", "{compared.sum(period => period.below_guarantee())}"]
+}
