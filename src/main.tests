@@ -1,6 +1,7 @@
 // These tests run the real main, and the real Python, on a simulated machine.
 import glue
 import server/scenarios { CommandResult, run_command, start_command, write_file }
+import ./model { clock, dollars }
 import ./money { HourlyRate, Price }
 import ./older { CrewTime, FullBin, Older, Paid }
 
@@ -180,5 +181,143 @@ test "a reader that goes away ends the tool with 141" with scenarios {
     process = start_command("shares shifts bins")
     process.close_output()
     expect process.wait_for_exit(1m) == 141
+  })
+}
+
+type DayIndex = Int where 0 <= it <= 2
+type Gap = Int where 0 <= it <= 90
+type Stint = Int where 1 <= it <= 500
+type Cents = Int where 1 <= it <= 6000
+
+// A picker's next shift on a day, and the bins that are begun during it.
+data Step {
+  picker: model.Picker,
+  crew: model.Crew,
+  day: DayIndex,
+  gap: Gap,
+  length: Stint,
+  bins: NewBins,
+}
+
+data NewBin { grade: model.Grade, offset: u16, length: Stint, runs_on: Bool }
+type NewBins = List<NewBin> where it.size <= 3
+type Steps = List<Step> where it.size <= 14
+
+// Builds valid records. A bin that runs on is finished in its crew's last shift.
+fn orchard_from(steps: Steps, rate: Cents) -> model.Orchard {
+  var orchard = model.Orchard { shifts: [], bins: [], rate }, free_from = [0; 9]
+  var begun = List<(model.Shift, NewBin)>()
+  for step in steps {
+    edit free = free_from[step.day * 3 + Int(step.picker)]
+    start = free + step.gap
+    if start >= 1440 { continue }
+    free = min(start + step.length, 1440)
+
+    midnight = step.day * 1440
+    shift = model.Shift {
+      picker: step.picker,
+      crew: step.crew,
+      start: midnight + start,
+      end: midnight + free,
+    }
+
+    orchard.shifts.push(shift)
+    for bin in step.bins { begun.push((shift, bin)) }
+  }
+
+  for (shift, bin) in begun {
+    start = shift.start + Int(bin.offset) % (shift.end - shift.start)
+    crew_ends = orchard.shifts.filter(other => other.crew == shift.crew).map(other => other.end)
+    end = if bin.runs_on {
+      crew_ends.max() else panic("it has a shift")
+    } else {
+      min(start + bin.length, (start / 1440 + 1) * 1440)
+    }
+
+    orchard.bins.push(model.Bin { grade: bin.grade, crew: shift.crew, start, end })
+  }
+
+  orchard
+}
+
+fn amounts(pay: [Int]) -> Text { (pay + [pay.sum()]).map(cents => dollars(cents)).join(" ") }
+
+fn times(slip: model.Slip) -> Text { "{clock(slip.worked)} {clock(slip.rest)}" }
+
+// The model's three reports, without their layout.
+fn expected_reports(orchard: model.Orchard, period: Str) -> [Text; 3] {
+  periods: List<(Text, List<Int>)> = match period {
+    "day" => [("2027-03-07", [0]), ("2027-03-08", [1]), ("2027-03-09", [2])]
+    "week" => [("2027-03-01 to 2027-03-07", [0]), ("2027-03-08 to 2027-03-14", [1, 2])]
+    else => [("2027-03-01 to 2027-03-14", [0, 1, 2])]
+  }
+
+  var payslips = "", compare = "Picker Bins Breaks Top-up Total ", shortfalls = ""
+  var all_owed = 0, all_below = 0
+  for picker in model.Picker.all {
+    whole = orchard.slip(picker, [0, 1, 2])
+    if whole.worked == 0 { continue }
+
+    payslips.add("Payslip for {picker.name} Guaranteed ${dollars(orchard.rate)} an hour, ")
+    payslips.add("checked each {period} Date Worked Rest Bins Breaks Top-up Total ")
+    var now = [0; 3], before = [0; 3], owed = 0, below = 0
+    for (title, days) in periods {
+      slip = orchard.slip(picker, days)
+      if slip.worked == 0 { continue }
+
+      for day in days {
+        one = orchard.slip(picker, [day])
+        if period != "day" and one.worked > 0 {
+          payslips.add(
+            "{model.date(day)} {times(one)} {dollars(one.pay[0])} {dollars(one.pay[1])} "
+          )
+        }
+      }
+
+      payslips.add("{title} {times(slip)} {amounts(slip.pay)} ")
+      for part in 0..3 {
+        now[part] += slip.pay[part]
+        before[part] += slip.older[part]
+      }
+
+      (paid, due) = (slip.older.sum(), slip.pay.sum())
+      if paid < due {
+        row = [paid, due, due - paid, max(slip.guaranteed - paid, 0)]
+        shortfalls.add("{picker.name} {title} {row.map(cents => dollars(cents)).join(" ")} ")
+        owed += row[2]
+        below += row[3]
+      }
+    }
+
+    payslips.add("Gross pay {times(whole)} {amounts(now)} ")
+    change = [0, 1, 2].map(part => now[part] - before[part])
+    compare.add(
+      "{picker.name} older {amounts(before)} new {amounts(now)} change {amounts(change)} "
+    )
+    if owed > 0 {
+      shortfalls.add("{picker.name} total {dollars(owed)} {dollars(below)} ")
+    }
+
+    all_owed += owed
+    all_below += below
+  }
+
+  if all_owed == 0 { return [payslips, compare, "No shortfalls."] }
+  total = "Everyone total {dollars(all_owed)} {dollars(all_below)}"
+  [payslips, compare, "Picker Period Paid Due Owed Below guarantee {shortfalls}{total}"]
+}
+
+test "the reports match a plain model" (steps: Steps, rate: Cents, length: Length) with scenarios {
+  orchard = orchard_from(steps, rate)
+  expected = expected_reports(orchard, length.name)
+  terms = "--rate {dollars(rate)} --period {length.name} --period-start 2027-03-15"
+  with_tool(() => {
+    write_file("shifts", orchard.shifts_file())
+    write_file("bins", orchard.bins_file())
+    for at, command in ["payslips", "compare", "shortfalls"] {
+      result = run_command("{command} shifts bins {terms}")
+      expect result.stderr == "" and result.exit_code == 0
+      expect result.stdout.words().list().join(" ") == expected[at].trim()
+    }
   })
 }

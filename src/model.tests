@@ -1,0 +1,118 @@
+// A slow, plain model of the pay rules, which goes through the records a minute at a time. It's
+// written from README.md and NOTES.md, and must call none of the program's code.
+//
+// Time is in minutes from the start of Sunday 2027-03-07, so day 0 is in one week, and days 1 and 2
+// are in the next. Money is in cents.
+
+pub type Picker = ana | ben | cai
+pub type Crew = north | south
+
+pub table Grade | cents: Int {
+  premium       | 5200
+  export        | 4550
+  local         | 3800
+  juice         | 2500
+}
+
+pub data Shift { picker: Picker, crew: Crew, start: Int, end: Int }
+pub data Bin { grade: Grade, crew: Crew, start: Int, end: Int }
+pub data Orchard { shifts: List<Shift>, bins: List<Bin>, rate: Int }
+
+// `pay` and `older` are bins, breaks and top-up.
+pub data Slip { worked: Int, rest: Int, pay: [Int; 3], older: [Int; 3], guaranteed: Int }
+
+fn Orchard.shifts_on(self, day: Int) -> List<Shift> {
+  @shifts.filter(shift => shift.start / 1440 == day)
+}
+
+fn Orchard.share(self, bin: Bin, picker: Picker, day: Int) -> Int {
+  var minutes = [0; 9]  // for each day and picker
+  for shift in @shifts.filter(shift => shift.crew == bin.crew) {
+    for minute in shift.start..shift.end {
+      if bin.start <= minute < bin.end { minutes[minute / 1440 * 3 + Int(shift.picker)] += 1 }
+    }
+  }
+
+  whole = minutes.sum()
+  var cents = minutes.map(part => bin.grade.cents * part / whole)
+  var lost = minutes.map(part => bin.grade.cents * part % whole)
+  while cents.sum() < bin.grade.cents {
+    var most = 0
+    for at in 0..9 {
+      if lost[at] > lost[most] { most = at }
+    }
+
+    cents[most] += 1
+    lost[most] = 0
+  }
+
+  cents[day * 3 + Int(picker)]
+}
+
+fn Orchard.older_share(self, bin: Bin, picker: Picker, day: Int) -> Int {
+  crew = Set.of(@shifts_on(day).filter(shift => shift.crew == bin.crew).map(shift => shift.picker))
+  if (bin.end - 1) / 1440 == day and crew.has(picker) { bin.grade.cents / crew.size } else { 0 }
+}
+
+// The shortest day that earns each rest break.
+const break_thresholds = [120, 361, 600, 841, 1080, 1321]
+
+pub fn Orchard.slip(self, picker: Picker, days: [Int]) -> Slip {
+  var worked = 0, rest = 0, bins = 0, breaks = 0, older_bins = 0, older_rest = 0
+  for day in days {
+    own = @shifts_on(day).filter(shift => shift.picker == picker)
+    first = own.map(shift => shift.start).min() else continue
+    last = own.map(shift => shift.end).max() else continue
+    day_worked = own.sum(shift => shift.end - shift.start)
+    day_rest = 10 * break_thresholds.count(threshold => last - first >= threshold)
+    day_bins = @bins.sum(bin => @share(bin, picker, day))
+
+    worked += day_worked
+    rest += day_rest
+    bins += day_bins
+    breaks += max((day_bins * day_rest + day_worked - 1) / day_worked, (@rate * day_rest + 59) / 60)
+    older_bins += @bins.sum(bin => @older_share(bin, picker, day))
+    older_rest += day_worked / 240 * 10
+  }
+
+  guaranteed = (@rate * (worked + rest) + 59) / 60
+  older_breaks = @rate * older_rest / 60
+  Slip {
+    worked,
+    rest,
+    guaranteed,
+    pay: [bins, breaks, max(guaranteed - bins - breaks, 0)],
+    older: [older_bins, older_breaks, max(@rate * worked / 60 - older_bins - older_breaks, 0)],
+  }
+}
+
+pub fn dollars(cents: Int) -> Text {
+  "{if cents < 0 { "-" } else { "" }}{cents.abs() / 100}.{(cents.abs() % 100).zero_pad(2)}"
+}
+
+pub fn clock(minutes: Int) -> Text { "{minutes / 60}:{(minutes % 60).zero_pad(2)}" }
+
+pub fn date(day: Int) -> Text { "2027-03-0{7 + day}" }
+
+pub fn Orchard.shifts_file(self) -> Text {
+  var text = "picker,crew,date,start,end\n"
+  for shift in reverse @shifts {
+    day = shift.start / 1440
+    times = "{clock(shift.start - day * 1440)},{clock(shift.end - day * 1440)}"
+    text.add("{shift.picker.name},{shift.crew.name},{date(day)},{times}\n")
+  }
+
+  text
+}
+
+pub fn Orchard.bins_file(self) -> Text {
+  var text = "bin,grade,crew,date,start,end_date,end\n"
+  for ticket, bin in @bins {
+    last_day = (bin.end - 1) / 1440
+    start = "{date(bin.start / 1440)},{clock(bin.start % 1440)}"
+    end = "{date(last_day)},{clock(bin.end - last_day * 1440)}"
+    text.add("{ticket},{bin.grade.name},{bin.crew.name},{start},{end}\n")
+  }
+
+  text
+}
