@@ -14,7 +14,7 @@ pub data Bin {
   last_day: Date,
   span: Span,
   line: Int,
-}
+} where first_day <= last_day
 
 // One picker's work on one bin in one day.
 pub data Work { picker: Text, date: Date, minutes: Minutes }
@@ -68,12 +68,12 @@ pub data NobodyWorked { bin: Bin, date: Date }
 fn share(bin: Bin, crews: Crews) -> SharedBin {
   claim if succeeds { result.bin == bin }
 
-  work = bin.first_day.through(bin.last_day).flat_map(date => work_on(bin, date, crews))
   for date in [bin.first_day, bin.last_day] {
-    if not work.any(part => part.date == date) { fail NobodyWorked { bin, date } }
+    if work_on(bin, date, crews).is_empty() { fail NobodyWorked { bin, date } }
   }
 
-  SharedBin.new(bin, work)
+  days = bin.first_day.through(bin.last_day)
+  SharedBin.new(bin, days.flat_map(date => work_on(bin, date, crews)))
 }
 
 pub fn share_all(bins: [Bin], sheet: Timesheet) -> List<SharedBin> {
