@@ -21,7 +21,7 @@ type Command =
   | payslips(shifts: cli.File, bins: cli.File, Terms)  // print each picker's payslip
   // compare with the older calculation
   | compare(shifts: cli.File, bins: cli.File, Terms)
-  | shortfalls(shifts: cli.File, bins: cli.File, Terms)  // list the periods that it underpaid
+  | shortfalls(shifts: cli.File, bins: cli.File, Terms)  // list the periods that were underpaid
   | shares(shifts: cli.File, bins: cli.File)             // show how each bin is shared
 
 data Terms {

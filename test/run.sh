@@ -23,6 +23,20 @@ cp "$(dirname "$0")"/../sample/*.csv .
 expect_exit 0 "$PROGRAM" shares shifts.csv bins.csv
 expect_text out '107  export   Hēmi    2027-03-02       60  20.22  45.50'
 
+expect_exit 0 "$PROGRAM" payslips shifts.csv bins.csv --rate 23.95
+expect_text out 'Gross pay    12:30  0:30  258.12   13.33   71.44  342.89'
+
+expect_exit 0 "$PROGRAM" compare shifts.csv bins.csv --rate 23.95
+expect_text out 'Ana     older   185.65    7.98  105.74  299.37'
+
+expect_exit 0 "$PROGRAM" shortfalls shifts.csv bins.csv --rate 23.95
+expect_text out 'Everyone  total                       79.88            19.99'
+
+if [ -e /dev/full ]; then
+  expect_exit 3 sh -c '"$PROGRAM" shares shifts.csv bins.csv > /dev/full'
+  expect_text err 'the output is incomplete'
+fi
+
 expect_exit 1 "$PROGRAM" shares bins.csv shifts.csv
 expect_text err "bins.csv:1: there's no column named picker"
 
