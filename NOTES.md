@@ -19,3 +19,29 @@
 5. I never get less than the hourly guarantee in any checking period.
 6. A good period never offsets a poor one, in my top-ups or in my past shortfalls.
 7. A bin's price is the one that the older module gives its grade.
+
+## Other rules
+- A day's length, for rest breaks, runs from the picker's first start to their last finish. It earns
+  one break from 2 hours, and two past 6. That starts again after each 8 hours.
+- Breaks that are due are paid whether or not they were taken, and count toward the hours that are
+  guaranteed. Other gaps are unpaid.
+- Break pay and the guarantee round up to the cent.
+- A bin's odd cents go to the shares that lost most by rounding. Ties go to the earlier day, and
+  then by name.
+- A bin that's left overnight pays on each day that it was worked on. The older calculation pays it
+  all on the day when it's finished.
+- A crew may fill several bins at once, and each is shared by itself.
+- A bin is refused if its ticket is listed twice, its grade has no price, or nobody in its crew
+  worked on it on its first day or its last. One wrong record stops the whole run.
+- Times are New Zealand clock times, and minutes are those that really passed. A time that the
+  clocks skipped or showed twice is refused.
+- A shift ends by 24:00, so night work takes two rows and counts as two days. Years run from 1 to 9998.
+- Names of pickers and crews, and tickets, ignore case and extra spaces. Macrons count, so Hemi and
+  Hēmi are two people. The timesheet's first spelling is printed.
+- The two files are the whole pay run, at one rate and one set of prices. A period that they cover
+  only in part is checked on that part.
+- The older calculation is run once for each checking period, at the same rate, and its answer is
+  taken to be what was paid.
+- A shortfall is a period's whole pay under the new rules, less its whole pay under the older ones.
+  "Below guarantee" is the part of it that's needed just to reach the guarantee. `compare` shows
+  net changes, which aren't what's owed.
