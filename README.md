@@ -60,7 +60,7 @@ file, 3 if output was lost, and 4 if the Python module failed.
 
 ## What's only tested
 Besides those jobs: reading the files, the older module and what's passed to it, the "Below
-guarantee" column, and printing. Payslips, comparisons and shortfalls are checked against a
+guarantee" column, gross totals, and printing. Payslips, comparisons and shortfalls are checked against a
 minute-by-minute model on generated records, and on a season of 180,000 shifts and 180,000 bins,
 which takes each command a few seconds. Python's amounts are checked on every call to be whole
 cents, and not negative.
