@@ -244,7 +244,22 @@ fn amounts(pay: [Int]) -> Text { (pay + [pay.sum()]).map(cents => dollars(cents)
 
 fn times(slip: model.Slip) -> Text { "{clock(slip.worked)} {clock(slip.rest)}" }
 
-// The model's three reports, without their layout.
+// The model's list of shares, without its layout.
+fn expected_shares(orchard: model.Orchard) -> Text {
+  var report = "Bin Grade Picker Date Minutes Share Price "
+  for ticket, bin in orchard.bins {
+    for share in orchard.shares(bin) {
+      report.add("{ticket} {bin.grade.name} {share.picker.name} {model.date(share.day)} ")
+      report.add("{share.minutes} {dollars(share.cents)} ")
+    }
+
+    report.add("{dollars(bin.grade.cents)} ")
+  }
+
+  report
+}
+
+// The model's three reports of pay, without their layout.
 fn expected_reports(orchard: model.Orchard, period: Str) -> [Text; 3] {
   periods: List<(Text, List<Int>)> = match period {
     "day" => [("2027-03-07", [0]), ("2027-03-08", [1]), ("2027-03-09", [2])]
@@ -252,21 +267,22 @@ fn expected_reports(orchard: model.Orchard, period: Str) -> [Text; 3] {
     else => [("2027-03-01 to 2027-03-14", [0, 1, 2])]
   }
 
+  shares = orchard.bins.flat_map(bin => orchard.shares(bin))
   var payslips = "", compare = "Picker Bins Breaks Top-up Total ", shortfalls = ""
   var all_owed = 0, all_below = 0
   for picker in model.Picker.all {
-    whole = orchard.slip(picker, [0, 1, 2])
+    whole = orchard.slip(shares, picker, [0, 1, 2])
     if whole.worked == 0 { continue }
 
     payslips.add("Payslip for {picker.name} Guaranteed ${dollars(orchard.rate)} an hour, ")
     payslips.add("checked each {period} Date Worked Rest Bins Breaks Top-up Total ")
     var now = [0; 3], before = [0; 3], owed = 0, below = 0
     for (title, days) in periods {
-      slip = orchard.slip(picker, days)
+      slip = orchard.slip(shares, picker, days)
       if slip.worked == 0 { continue }
 
       for day in days {
-        one = orchard.slip(picker, [day])
+        one = orchard.slip(shares, picker, [day])
         if period != "day" and one.worked > 0 {
           payslips.add(
             "{model.date(day)} {times(one)} {dollars(one.pay[0])} {dollars(one.pay[1])} "
@@ -307,6 +323,12 @@ fn expected_reports(orchard: model.Orchard, period: Str) -> [Text; 3] {
   [payslips, compare, "Picker Period Paid Due Owed Below guarantee {shortfalls}{total}"]
 }
 
+fn expect_words(arguments: Str, report: Str) {
+  result = run_command(arguments)
+  expect result.stderr == "" and result.exit_code == 0
+  expect result.stdout.words().list().join(" ") == report.trim()
+}
+
 test "the reports match a plain model" (steps: Steps, rate: Cents, length: Length) with scenarios {
   orchard = orchard_from(steps, rate)
   expected = expected_reports(orchard, length.name)
@@ -314,10 +336,9 @@ test "the reports match a plain model" (steps: Steps, rate: Cents, length: Lengt
   with_tool(() => {
     write_file("shifts", orchard.shifts_file())
     write_file("bins", orchard.bins_file())
+    expect_words("shares shifts bins", expected_shares(orchard))
     for at, command in ["payslips", "compare", "shortfalls"] {
-      result = run_command("{command} shifts bins {terms}")
-      expect result.stderr == "" and result.exit_code == 0
-      expect result.stdout.words().list().join(" ") == expected[at].trim()
+      expect_words("{command} shifts bins {terms}", expected[at])
     }
   })
 }

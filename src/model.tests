@@ -18,6 +18,8 @@ pub data Shift { picker: Picker, crew: Crew, start: Int, end: Int }
 pub data Bin { grade: Grade, crew: Crew, start: Int, end: Int }
 pub data Orchard { shifts: List<Shift>, bins: List<Bin>, rate: Int }
 
+pub data Share { picker: Picker, day: Int, minutes: Int, cents: Int = 0 }
+
 // `pay` and `older` are bins, breaks and top-up.
 pub data Slip { worked: Int, rest: Int, pay: [Int; 3], older: [Int; 3], guaranteed: Int }
 
@@ -25,28 +27,34 @@ fn Orchard.shifts_on(self, day: Int) -> List<Shift> {
   @shifts.filter(shift => shift.start / 1440 == day)
 }
 
-fn Orchard.share(self, bin: Bin, picker: Picker, day: Int) -> Int {
-  var minutes = [0; 9]  // for each day and picker
+// In order of day, and then of name.
+pub fn Orchard.shares(self, bin: Bin) -> List<Share> {
+  var counts = Map<(Int, Picker), Int>()
   for shift in @shifts.filter(shift => shift.crew == bin.crew) {
     for minute in shift.start..shift.end {
-      if bin.start <= minute < bin.end { minutes[minute / 1440 * 3 + Int(shift.picker)] += 1 }
+      if bin.start <= minute < bin.end {
+        counts.get_or_insert((minute / 1440, shift.picker), 0) += 1
+      }
     }
   }
 
-  whole = minutes.sum()
-  var cents = minutes.map(part => bin.grade.cents * part / whole)
-  var lost = minutes.map(part => bin.grade.cents * part % whole)
-  while cents.sum() < bin.grade.cents {
+  var shares = counts.map(((day, picker), minutes) => Share { picker, day, minutes })
+  shares.sort_by(share => (share.day, share.picker.name))
+
+  whole = shares.sum(share => share.minutes)
+  for edit share in shares { share.cents = bin.grade.cents * share.minutes / whole }
+  var lost = shares.map(share => bin.grade.cents * share.minutes % whole)
+  while shares.sum(share => share.cents) < bin.grade.cents {
     var most = 0
-    for at in 0..9 {
+    for at in 0..lost.size {
       if lost[at] > lost[most] { most = at }
     }
 
-    cents[most] += 1
+    shares[most].cents += 1
     lost[most] = 0
   }
 
-  cents[day * 3 + Int(picker)]
+  shares
 }
 
 fn Orchard.older_share(self, bin: Bin, picker: Picker, day: Int) -> Int {
@@ -57,7 +65,8 @@ fn Orchard.older_share(self, bin: Bin, picker: Picker, day: Int) -> Int {
 // The shortest day that earns each rest break.
 const break_thresholds = [120, 361, 600, 841, 1080, 1321]
 
-pub fn Orchard.slip(self, picker: Picker, days: [Int]) -> Slip {
+// `shares` are those of all the bins.
+pub fn Orchard.slip(self, shares: [Share], picker: Picker, days: [Int]) -> Slip {
   var worked = 0, rest = 0, bins = 0, breaks = 0, older_bins = 0, older_rest = 0
   for day in days {
     own = @shifts_on(day).filter(shift => shift.picker == picker)
@@ -65,7 +74,8 @@ pub fn Orchard.slip(self, picker: Picker, days: [Int]) -> Slip {
     last = own.map(shift => shift.end).max() else continue
     day_worked = own.sum(shift => shift.end - shift.start)
     day_rest = 10 * break_thresholds.count(threshold => last - first >= threshold)
-    day_bins = @bins.sum(bin => @share(bin, picker, day))
+    day_bins =
+      shares.filter(share => share.picker == picker and share.day == day).sum(share => share.cents)
 
     worked += day_worked
     rest += day_rest
