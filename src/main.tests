@@ -4,6 +4,7 @@ import server/scenarios { CommandResult, run_command, start_command, write_file 
 import ./model { clock, dollars }
 import ./money { HourlyRate, Price }
 import ./older { CrewTime, FullBin, Older, Paid }
+import ./orchards { Plan }
 
 const shifts = """
   picker,crew,date,start,end
@@ -184,62 +185,6 @@ test "a reader that goes away ends the tool with 141" with scenarios {
   })
 }
 
-type DayIndex = Int where 0 <= it <= 2
-type Gap = Int where 0 <= it <= 90
-type Stint = Int where 1 <= it <= 500
-type Cents = Int where 1 <= it <= 6000
-
-// A picker's next shift on a day, and the bins that are begun during it.
-data Step {
-  picker: model.Picker,
-  crew: model.Crew,
-  day: DayIndex,
-  gap: Gap,
-  length: Stint,
-  bins: NewBins,
-}
-
-data NewBin { grade: model.Grade, offset: u16, length: Stint, runs_on: Bool }
-type NewBins = List<NewBin> where it.size <= 3
-type Steps = List<Step> where it.size <= 14
-
-// Builds valid records. A bin that runs on is finished in its crew's last shift.
-fn orchard_from(steps: Steps, rate: Cents) -> model.Orchard {
-  var orchard = model.Orchard { shifts: [], bins: [], rate }, free_from = [0; 9]
-  var begun = List<(model.Shift, NewBin)>()
-  for step in steps {
-    edit free = free_from[step.day * 3 + Int(step.picker)]
-    start = free + step.gap
-    if start >= 1440 { continue }
-    free = min(start + step.length, 1440)
-
-    midnight = step.day * 1440
-    shift = model.Shift {
-      picker: step.picker,
-      crew: step.crew,
-      start: midnight + start,
-      end: midnight + free,
-    }
-
-    orchard.shifts.push(shift)
-    for bin in step.bins { begun.push((shift, bin)) }
-  }
-
-  for (shift, bin) in begun {
-    start = shift.start + Int(bin.offset) % (shift.end - shift.start)
-    crew_ends = orchard.shifts.filter(other => other.crew == shift.crew).map(other => other.end)
-    end = if bin.runs_on {
-      crew_ends.max() else panic("it has a shift")
-    } else {
-      min(start + bin.length, (start / 1440 + 1) * 1440)
-    }
-
-    orchard.bins.push(model.Bin { grade: bin.grade, crew: shift.crew, start, end })
-  }
-
-  orchard
-}
-
 fn amounts(pay: [Int]) -> Text { (pay + [pay.sum()]).map(cents => dollars(cents)).join(" ") }
 
 fn times(slip: model.Slip) -> Text { "{clock(slip.worked)} {clock(slip.rest)}" }
@@ -249,7 +194,7 @@ fn expected_shares(orchard: model.Orchard) -> Text {
   var report = "Bin Grade Picker Date Minutes Share Price "
   for ticket, bin in orchard.bins {
     for share in orchard.shares(bin) {
-      report.add("{ticket} {bin.grade.name} {share.picker.name} {model.date(share.day)} ")
+      report.add("{ticket} {bin.grade.name} {share.picker.name} {orchard.date(share.day)} ")
       report.add("{share.minutes} {dollars(share.cents)} ")
     }
 
@@ -260,24 +205,18 @@ fn expected_shares(orchard: model.Orchard) -> Text {
 }
 
 // The model's three reports of pay, without their layout.
-fn expected_reports(orchard: model.Orchard, period: Str) -> [Text; 3] {
-  periods: List<(Text, List<Int>)> = match period {
-    "day" => [("2027-03-07", [0]), ("2027-03-08", [1]), ("2027-03-09", [2])]
-    "week" => [("2027-03-01 to 2027-03-07", [0]), ("2027-03-08 to 2027-03-14", [1, 2])]
-    else => [("2027-03-01 to 2027-03-14", [0, 1, 2])]
-  }
-
+fn expected_reports(orchard: model.Orchard, period: Str, periods: [List<Int>]) -> [Text; 3] {
   shares = orchard.bins.flat_map(bin => orchard.shares(bin))
   var payslips = "", compare = "Picker Bins Breaks Top-up Total ", shortfalls = ""
   var all_owed = 0, all_below = 0
   for picker in model.Picker.all {
-    whole = orchard.slip(shares, picker, [0, 1, 2])
+    whole = orchard.slip(shares, picker, periods.flat_map(days => days))
     if whole.worked == 0 { continue }
 
     payslips.add("Payslip for {picker.name} Guaranteed ${dollars(orchard.rate)} an hour, ")
     payslips.add("checked each {period} Date Worked Rest Bins Breaks Top-up Total ")
     var now = [0; 3], before = [0; 3], owed = 0, below = 0
-    for (title, days) in periods {
+    for days in periods {
       slip = orchard.slip(shares, picker, days)
       if slip.worked == 0 { continue }
 
@@ -285,11 +224,13 @@ fn expected_reports(orchard: model.Orchard, period: Str) -> [Text; 3] {
         one = orchard.slip(shares, picker, [day])
         if period != "day" and one.worked > 0 {
           payslips.add(
-            "{model.date(day)} {times(one)} {dollars(one.pay[0])} {dollars(one.pay[1])} "
+            "{orchard.date(day)} {times(one)} {dollars(one.pay[0])} {dollars(one.pay[1])} "
           )
         }
       }
 
+      (first, last) = (orchard.date(days[0]), orchard.date(days[days.size - 1]))
+      title = if period == "day" { "{first}" } else { "{first} to {last}" }
       payslips.add("{title} {times(slip)} {amounts(slip.pay)} ")
       for part in 0..3 {
         now[part] += slip.pay[part]
@@ -329,10 +270,21 @@ fn expect_words(arguments: Str, report: Str) {
   expect result.stdout.words().list().join(" ") == report.trim()
 }
 
-test "the reports match a plain model" (steps: Steps, rate: Cents, length: Length) with scenarios {
-  orchard = orchard_from(steps, rate)
-  expected = expected_reports(orchard, length.name)
-  terms = "--rate {dollars(rate)} --period {length.name} --period-start 2027-03-15"
+// With no `start`, periods begin on the Monday after the season's Sunday.
+fn expect_as_modeled(orchard: model.Orchard, length: Length, start: Int?) {
+  first_day = start else (orchard.sunday + 1)
+  var terms = "--rate {dollars(orchard.rate)} --period {length.name}"
+  if start is not none or length == :fortnight {
+    terms.add(" --period-start {orchard.date(first_day)}")
+  }
+
+  days = match length {
+    :day => 1
+    :week => 7
+    :fortnight => 14
+  }
+
+  expected = expected_reports(orchard, length.name, orchard.periods(days, first_day))
   with_tool(() => {
     write_file("shifts", orchard.shifts_file())
     write_file("bins", orchard.bins_file())
@@ -341,4 +293,21 @@ test "the reports match a plain model" (steps: Steps, rate: Cents, length: Lengt
       expect_words("{command} shifts bins {terms}", expected[at])
     }
   })
+}
+
+test "the reports match a plain model" (plan: Plan, length: Length, start: i8?) with scenarios {
+  set_time_limit(120s)
+  expect_as_modeled(plan.orchard(), length, start.map(day => Int(day)))
+}
+
+test "they match it across a fortnight's end and a change of the clocks" with scenarios {
+  set_time_limit(120s)
+  orchard = orchards.busy_plan(each(model.Season.all)).orchard()
+
+  // A shared bin is open when the clocks change on Sunday, and another when that fortnight ends.
+  for minute in [orchard.sunday * 1440 + 150, (orchard.sunday + 1) * 1440] {
+    expect orchard.bins.any(bin => bin.start < minute < bin.end and orchard.shares(bin).size > 1)
+  }
+
+  expect_as_modeled(orchard, each(Length.all), none)
 }

@@ -1,11 +1,21 @@
 // A slow, plain model of the pay rules, which goes through the records a minute at a time. It's
 // written from README.md and NOTES.md, and must call none of the program's code.
 //
-// Time is in minutes from the start of Sunday 2027-03-07, so day 0 is in one week, and days 1 and 2
-// are in the next. Money is in cents.
+// A time is what the clock shows, in minutes from the start of day 0, so each day has 1440 of them.
+// Money is in cents.
+import time { Date }
 
-pub type Picker = ana | ben | cai
-pub type Crew = north | south
+pub type Picker = ana | ben | cai | dev | eru | fia
+pub type Crew = north | south | west
+
+// The records lie around one of these Sundays.
+pub table Season | sunday: Str {
+  clocks_back    | "2027-04-04"
+  clocks_forward | "2027-09-26"
+  harvest        | "2027-03-07"
+  new_year       | "2028-01-02"
+  leap_day       | "2028-02-27"
+}
 
 pub table Grade | cents: Int {
   premium       | 5200
@@ -16,12 +26,49 @@ pub table Grade | cents: Int {
 
 pub data Shift { picker: Picker, crew: Crew, start: Int, end: Int }
 pub data Bin { grade: Grade, crew: Crew, start: Int, end: Int }
-pub data Orchard { shifts: List<Shift>, bins: List<Bin>, rate: Int }
+
+// `sunday` says which day is the season's Sunday.
+pub data Orchard { season: Season, sunday: Int, shifts: List<Shift>, bins: List<Bin>, rate: Int }
 
 pub data Share { picker: Picker, day: Int, minutes: Int, cents: Int = 0 }
 
 // `pay` and `older` are bins, breaks and top-up.
 pub data Slip { worked: Int, rest: Int, pay: [Int; 3], older: [Int; 3], guaranteed: Int }
+
+// The hour from 2:00 comes twice on April's first Sunday, and is skipped on September's last.
+pub fn Orchard.times_shown(self, minute: Int) -> Int {
+  day = minute / 1440
+  if minute % 1440 / 60 != 2 or (day - @sunday) % 7 != 0 { return 1 }
+
+  match @date(day) {
+    Date { month: 4, day: 1..=7, .. } => 2
+    Date { month: 9, day: 24..=30, .. } => 0
+    else => 1
+  }
+}
+
+// A record can only have a time that the clocks show once.
+pub fn Orchard.next_plain_time(self, minute: Int) -> Int {
+  if @times_shown(minute) == 1 { minute } else { (minute / 60 + 1) * 60 }
+}
+
+fn Orchard.minutes_between(self, start: Int, end: Int) -> Int {
+  var minutes = 0
+  for minute in start..end { minutes += @times_shown(minute) }
+  minutes
+}
+
+// The days of each period, up to the last that has a shift. One period begins on the day `start`.
+pub fn Orchard.periods(self, length: Int, start: Int) -> List<List<Int>> {
+  var first = start, periods = List<List<Int>>()
+  while first > 0 { first -= length }
+  while @shifts.any(shift => shift.start / 1440 >= first) {
+    periods.push(List.filled_by(length, at => first + at))
+    first += length
+  }
+
+  periods
+}
 
 fn Orchard.shifts_on(self, day: Int) -> List<Shift> {
   @shifts.filter(shift => shift.start / 1440 == day)
@@ -33,12 +80,13 @@ pub fn Orchard.shares(self, bin: Bin) -> List<Share> {
   for shift in @shifts.filter(shift => shift.crew == bin.crew) {
     for minute in shift.start..shift.end {
       if bin.start <= minute < bin.end {
-        counts.get_or_insert((minute / 1440, shift.picker), 0) += 1
+        counts.get_or_insert((minute / 1440, shift.picker), 0) += @times_shown(minute)
       }
     }
   }
 
   var shares = counts.map(((day, picker), minutes) => Share { picker, day, minutes })
+  shares.retain(share => share.minutes > 0)
   shares.sort_by(share => (share.day, share.picker.name))
 
   whole = shares.sum(share => share.minutes)
@@ -72,8 +120,9 @@ pub fn Orchard.slip(self, shares: [Share], picker: Picker, days: [Int]) -> Slip 
     own = @shifts_on(day).filter(shift => shift.picker == picker)
     first = own.map(shift => shift.start).min() else continue
     last = own.map(shift => shift.end).max() else continue
-    day_worked = own.sum(shift => shift.end - shift.start)
-    day_rest = 10 * break_thresholds.count(threshold => last - first >= threshold)
+    day_worked = own.sum(shift => @minutes_between(shift.start, shift.end))
+    day_length = @minutes_between(first, last)
+    day_rest = 10 * break_thresholds.count(threshold => day_length >= threshold)
     day_bins =
       shares.filter(share => share.picker == picker and share.day == day).sum(share => share.cents)
 
@@ -102,14 +151,16 @@ pub fn dollars(cents: Int) -> Text {
 
 pub fn clock(minutes: Int) -> Text { "{minutes / 60}:{(minutes % 60).zero_pad(2)}" }
 
-pub fn date(day: Int) -> Text { "2027-03-0{7 + day}" }
+pub fn Orchard.date(self, day: Int) -> Date {
+  Date.parse(@season.sunday)?.plus_days(day - @sunday) else panic("it's near the season's Sunday")
+}
 
 pub fn Orchard.shifts_file(self) -> Text {
   var text = "picker,crew,date,start,end\n"
   for shift in reverse @shifts {
     day = shift.start / 1440
     times = "{clock(shift.start - day * 1440)},{clock(shift.end - day * 1440)}"
-    text.add("{shift.picker.name},{shift.crew.name},{date(day)},{times}\n")
+    text.add("{shift.picker.name},{shift.crew.name},{@date(day)},{times}\n")
   }
 
   text
@@ -119,8 +170,8 @@ pub fn Orchard.bins_file(self) -> Text {
   var text = "bin,grade,crew,date,start,end_date,end\n"
   for ticket, bin in @bins {
     last_day = (bin.end - 1) / 1440
-    start = "{date(bin.start / 1440)},{clock(bin.start % 1440)}"
-    end = "{date(last_day)},{clock(bin.end - last_day * 1440)}"
+    start = "{@date(bin.start / 1440)},{clock(bin.start % 1440)}"
+    end = "{@date(last_day)},{clock(bin.end - last_day * 1440)}"
     text.add("{ticket},{bin.grade.name},{bin.crew.name},{start},{end}\n")
   }
 
