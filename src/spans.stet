@@ -9,9 +9,27 @@ pub data Span { start: Minute, end: Minute } where start < end
 
 pub spec fn Span.covers(self, minute: Int) -> Bool { @start <= minute < @end }
 
+// Goes through this span a minute at a time, and counts those that the other covers too.
+pub spec fn Span.count_shared_with(self, other: Span) -> Int {
+  claim result == max(min(@end, other.end) - max(@start, other.start), 0)
+
+  proof count_covered(other, @start, @end)
+
+  range_list(@start, @end).count(minute => other.covers(minute))
+}
+
+proof fn count_covered(span: Span, start: Int, end: Int) {
+  decreases max(end - start, 0)
+  claim range_list(start, end).count(minute => span.covers(minute))
+    == max(min(end, span.end) - max(start, span.start), 0)
+
+  if start < end { count_covered(span, start, end - 1) }
+}
+
 pub fn Span.minutes(self) -> Minutes { @end - @start }
 
 pub fn Span.minutes_shared_with(self, other: Span) -> Minutes {
+  claim result == @count_shared_with(other)
   claim result <= @minutes() and result <= other.minutes()
   claim (result > 0) == (@start < other.end and other.start < @end)
 

@@ -5,12 +5,24 @@ import ./spans { Span }
 // An unbroken stretch of work in one crew. `line` is where the timesheet's file has it.
 pub data Shift { picker: Text, crew: Text, date: Date, span: Span, line: Int }
 
-// The shifts are in order of picker, and then of time.
 pub type Timesheet { pub readonly shifts: List<Shift> }
   // No picker is in two crews at once, or twice in one.
   claim every i in 0..@shifts.size {
     every j in 0..i { not clashes(@shifts[j], @shifts[i]) }
   }
+
+  claim is_in_order(@shifts)
+
+// In order of picker, and then of time.
+pub spec fn is_in_order(shifts: [Shift]) -> Bool {
+  every i in 0..shifts.size {
+    every j in 0..i { comes_before(shifts[j], shifts[i]) }
+  }
+}
+
+pub spec fn comes_before(a: Shift, b: Shift) -> Bool {
+  a.picker < b.picker or (a.picker == b.picker and a.span.end <= b.span.start)
+}
 
 pub spec fn clashes(a: Shift, b: Shift) -> Bool {
   a.picker == b.picker and a.span.start < b.span.end and b.span.start < a.span.end
