@@ -1,4 +1,6 @@
 // Shares each bin's price by the minutes that people worked on it.
+part proofs/bins
+
 import time { Date }
 import ./money { Money, Price }
 import ./spans { Minutes, Span }
@@ -35,6 +37,60 @@ pub spec fn is_in_proportion(share: Share, price: Price, all_minutes: Int) -> Bo
     and (cents - 1) * all_minutes < price.units * share.work.minutes < (cents + 1) * all_minutes
 }
 
+pub spec fn Bin.is_open_on(self, date: Date) -> Bool {
+  time.epoch_day(@first_day) <= time.epoch_day(date) <= time.epoch_day(@last_day)
+}
+
+// A shift only counts toward its own crew's bins, and only while they're being filled.
+pub spec fn Bin.minutes_from(self, shift: Shift) -> Int {
+  if shift.crew == @crew and @is_open_on(shift.date) {
+    shift.span.count_shared_with(@span)
+  } else {
+    0
+  }
+}
+
+pub spec fn Bin.minutes_by(self, picker: Str, date: Date, shifts: [Shift]) -> Int {
+  shifts.sum(shift => if shift.picker == picker and shift.date == date {
+    @minutes_from(shift)
+  } else {
+    0
+  })
+}
+
+// Each part has exactly that picker's minutes on that day.
+pub spec fn has_true_minutes(work: [Work], bin: Bin, shifts: [Shift]) -> Bool {
+  every part in work {
+    part.minutes > 0 and part.minutes == bin.minutes_by(part.picker, part.date, shifts)
+  }
+}
+
+pub spec fn leaves_nobody_out(work: [Work], bin: Bin, shifts: [Shift]) -> Bool {
+  every shift in shifts {
+    if bin.minutes_from(shift) > 0 {
+      any part in work { part.picker == shift.picker and part.date == shift.date }
+    }
+  }
+}
+
+// In order of day and then of name, with nobody twice in a day.
+pub spec fn lists_each_once(work: [Work]) -> Bool {
+  every i in 0..work.size {
+    every j in 0..i {
+      time.epoch_day(work[j].date) < time.epoch_day(work[i].date)
+        or (work[j].date == work[i].date and work[j].picker < work[i].picker)
+    }
+  }
+}
+
+// The bin is shared among just those whom the timesheet has at work on it.
+pub spec fn SharedBin.follows(self, shifts: [Shift]) -> Bool {
+  work = @shares.map(share => share.work)
+  has_true_minutes(work, @bin, shifts)
+    and leaves_nobody_out(work, @bin, shifts)
+    and lists_each_once(work)
+}
+
 fn SharedBin.new(bin: Bin, work: [Work]) -> SharedBin {
   require work.any(part => part.minutes > 0)
   claim result.bin == bin and result.shares.map(share => share.work) == work
@@ -47,39 +103,115 @@ fn SharedBin.new(bin: Bin, work: [Work]) -> SharedBin {
   }
 }
 
-// Each crew's shifts on each day, in order of picker.
-type Crews = Map<(Text, Date), List<Shift>>
+// Each crew's shifts on each day, in order of picker. `shifts` is the whole timesheet.
+type Crews { by_day: Map<(Text, Date), List<Shift>>, shifts: [Shift] }
+  claim timesheet.is_in_order(@shifts)
+  claim every shift in @shifts { @by_day.has((shift.crew, shift.date)) }
+  claim every key, group in @by_day {
+    identical(group, @shifts.filter(shift => (shift.crew, shift.date) == key))
+  }
 
-fn work_on(bin: Bin, date: Date, crews: Crews) -> List<Work> {
-  shifts = crews.get((bin.crew, date)) else return []
+fn Crews.new(sheet: Timesheet) -> Crews {
+  claim identical(result.shifts, sheet.shifts)
+
+  Crews { by_day: sheet.shifts.group_by(shift => (shift.crew, shift.date)), shifts: sheet.shifts }
+}
+
+// Adds up each picker's minutes within the span. `shifts` are one crew's on that date.
+fn work_within(span: Span, date: Date, shifts: [Shift]) -> List<Work> {
+  proved require timesheet.is_in_order(shifts)
+  claim is_work_within(result, span, date, shifts)
+
+  runs = timesheet.by_picker(shifts)
   var work = List<Work>()
-  for own in shifts.chunks_by(shift => shift.picker[..]) {
-    minutes = own.sum(shift => Int(shift.span.minutes_shared_with(bin.span)))
+  for at, own in runs {
+    invariant every part in work {
+      part.date == date
+        and part.minutes > 0
+        and part.minutes == minutes_within(span, part.picker, shifts)
+    }
+
+    invariant every i in 0..work.size {
+      every j in 0..i { work[j].picker < work[i].picker }
+    }
+
+    invariant at == runs.size or every part in work { part.picker < runs[at][0].picker }
+    invariant every i in 0..at {
+      if minutes_within(span, runs[i][0].picker, shifts) > 0 {
+        any part in work { part.picker == runs[i][0].picker }
+      }
+    }
+
+    minutes = own.sum(shift => Int(shift.span.minutes_shared_with(span)))
+    prove minutes == own.sum(shift => shift.span.count_shared_with(span))
+    prove identical(own, shifts.filter(shift => shift.picker == own[0].picker))
+    prove minutes == minutes_within(span, own[0].picker, shifts)
+    prove if at + 1 < runs.size { own[0].picker < runs[at + 1][0].picker }
     if minutes > 0 { work.push(Work { picker: own[0].picker, date, minutes }) }
   }
 
   work
 }
 
+fn work_on(bin: Bin, date: Date, crews: Crews) -> List<Work> {
+  proved require bin.is_open_on(date)
+  claim is_days_work(result, bin, date, crews.shifts)
+  claim (result.size > 0) == bin.was_worked_on(date, crews.shifts)
+
+  shifts = crews.by_day.get((bin.crew, date)) else return []
+  prove identical(
+    shifts,
+    crews.shifts.filter(shift => (shift.crew, shift.date) == (bin.crew, date)),
+  )
+  work = work_within(bin.span, date, shifts)
+  proof one_crew_suffices(work, bin, date, crews.shifts)
+  work
+}
+
 pub data NobodyWorked { bin: Bin, date: Date }
+
+pub spec fn Bin.was_worked_on(self, date: Date, shifts: [Shift]) -> Bool {
+  any shift in shifts { shift.date == date and @minutes_from(shift) > 0 }
+}
 
 // Someone has to have worked on the bin on both its first day and its last. Otherwise a mistyped
 // date could spread its price over weeks of other work.
-fn share(bin: Bin, crews: Crews) -> SharedBin {
-  claim if succeeds { result.bin == bin }
+pub spec fn Bin.can_be_shared(self, shifts: [Shift]) -> Bool {
+  @was_worked_on(@first_day, shifts) and @was_worked_on(@last_day, shifts)
+}
 
+fn share(bin: Bin, crews: Crews) -> SharedBin {
+  claim succeeds == bin.can_be_shared(crews.shifts)
+  claim if succeeds { result.bin == bin and result.follows(crews.shifts) }
+
+  proof time.epoch_day_is_monotonic(bin.last_day, bin.first_day)
   for date in [bin.first_day, bin.last_day] {
     if work_on(bin, date, crews).is_empty() { fail NobodyWorked { bin, date } }
   }
 
   days = bin.first_day.through(bin.last_day)
-  SharedBin.new(bin, days.flat_map(date => work_on(bin, date, crews)))
+  var work = List<Work>()
+  for at, date in days {
+    invariant is_work_before(work, bin, time.epoch_day(bin.first_day) + at, crews.shifts)
+
+    days_work = work_on(bin, date, crews)
+    proof one_more_day(work, days_work, bin, date, crews.shifts)
+    work.append(days_work)
+  }
+
+  SharedBin.new(bin, work)
 }
 
 pub fn share_all(bins: [Bin], sheet: Timesheet) -> List<SharedBin> {
-  // Every bin is shared, once.
-  claim if succeeds { result.map(shared => shared.bin) == bins }
+  // A bin is only refused if nobody worked on it on its first day or its last.
+  claim succeeds == every bin in bins { bin.can_be_shared(sheet.shifts) }
 
-  crews = sheet.shifts.group_by(shift => (shift.crew, shift.date))
+  // Every bin is shared, once, by the minutes that the timesheet has.
+  claim if succeeds { result.map(shared => shared.bin) == bins }
+  claim if succeeds {
+    every shared in result { shared.follows(sheet.shifts) }
+  }
+
+  crews = Crews.new(sheet)
   bins.map(bin => share(bin, crews))
 }

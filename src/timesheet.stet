@@ -1,4 +1,6 @@
 // Who worked in which crew, and when.
+part proofs/timesheet
+
 import time { Date }
 import ./spans { Span }
 
@@ -55,4 +57,27 @@ pub proof fn no_minute_counts_twice(sheet: Timesheet, i: Size, j: Size, minute: 
   require sheet.shifts[i].span.covers(minute), sheet.shifts[j].span.covers(minute)
 
   claim i == j
+}
+
+fn picker_of(shift: Shift) -> Str { shift.picker }
+
+// Returns each picker's shifts, in order of picker.
+pub fn by_picker(shifts: [Shift]) -> List<[Shift]> {
+  proved require is_in_order(shifts)
+  claim every run in result {
+    run.size > 0 and identical(run, shifts.filter(shift => shift.picker == run[0].picker))
+  }
+
+  claim every shift in shifts {
+    any run in result { run[0].picker == shift.picker }
+  }
+
+  claim every i in 0..result.size {
+    every j in 0..i { result[j][0].picker < result[i][0].picker }
+  }
+
+  proof one_run_each(shifts)
+  runs = shifts.chunks_by(picker_of)
+  prove identical(runs, shifts.chunks_by(picker_of))
+  runs
 }
