@@ -215,3 +215,28 @@ pub fn share_all(bins: [Bin], sheet: Timesheet) -> List<SharedBin> {
   crews = Crews.new(sheet)
   bins.map(bin => share(bin, crews))
 }
+
+// If two crews each fill a bin within some stretch of time, a picker's shares in the two are for no
+// more minutes than that stretch has.
+pub proof fn nobody_is_paid_in_two_crews_at_once(
+  sheet: Timesheet,
+  a: SharedBin,
+  b: SharedBin,
+  stretch: Span,
+) {
+  require a.follows(sheet.shifts), b.follows(sheet.shifts), a.bin.crew != b.bin.crew
+  require stretch.includes(a.bin.span), stretch.includes(b.bin.span)
+
+  claim every in_a in a.shares {
+    every in_b in b.shares {
+      if in_a.work.picker == in_b.work.picker {
+        in_a.work.minutes + in_b.work.minutes <= stretch.minutes()
+      }
+    }
+  } by {
+    prove a.shares.map(share => share.work).has(in_a.work)
+    prove b.shares.map(share => share.work).has(in_b.work)
+    crews_share_no_shift(a.bin, in_a.work, b.bin, in_b.work, stretch, sheet.shifts)
+    fits_in(stretch, in_a.work.picker, sheet.shifts, stretch.end)
+  }
+}

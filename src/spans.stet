@@ -9,6 +9,8 @@ pub data Span { start: Minute, end: Minute } where start < end
 
 pub spec fn Span.covers(self, minute: Int) -> Bool { @start <= minute < @end }
 
+pub spec fn Span.includes(self, other: Span) -> Bool { @start <= other.start and other.end <= @end }
+
 // Goes through this span a minute at a time, and counts those that the other covers too.
 pub spec fn Span.count_shared_with(self, other: Span) -> Int {
   claim result == max(min(@end, other.end) - max(@start, other.start), 0)

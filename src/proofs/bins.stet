@@ -97,3 +97,36 @@ proof fn one_more_day(work: [Work], more: [Work], bin: Bin, date: Date, shifts: 
     time.epoch_day_round_trip(shift.date)
   }
 }
+
+proof fn crews_share_no_shift(
+  a: Bin,
+  on_a: Work,
+  b: Bin,
+  on_b: Work,
+  stretch: Span,
+  shifts: [Shift],
+) {
+  require a.crew != b.crew, on_a.picker == on_b.picker
+  require stretch.includes(a.span), stretch.includes(b.span)
+  claim a.minutes_by(on_a.picker, on_a.date, shifts) + b.minutes_by(on_b.picker, on_b.date, shifts)
+    <= minutes_within(stretch, on_a.picker, shifts)
+}
+
+// A picker who has finished by `end` has worked no more of a stretch than has passed by then.
+proof fn fits_in(stretch: Span, picker: Str, shifts: [Shift], end: Int) {
+  require timesheet.is_in_order(shifts)
+  require every shift in shifts {
+    if shift.picker == picker { min(shift.span.end, stretch.end) <= end }
+  }
+
+  decreases shifts.size
+  claim minutes_within(stretch, picker, shifts) <= max(min(end, stretch.end) - stretch.start, 0)
+
+  if shifts.last() is some(last) {
+    earlier = shifts[..shifts.size - 1]
+    fits_in(stretch, picker, earlier, if last.picker == picker { last.span.start } else { end })
+    prove minutes_within(stretch, picker, shifts)
+      == minutes_within(stretch, picker, earlier)
+        + if last.picker == picker { last.span.count_shared_with(stretch) } else { 0 }
+  }
+}
