@@ -30,6 +30,10 @@ pub spec fn clashes(a: Shift, b: Shift) -> Bool {
   a.picker == b.picker and a.span.start < b.span.end and b.span.start < a.span.end
 }
 
+pub spec fn minutes_in(shifts: [Shift]) -> Int {
+  shifts.sum(shift => shift.span.end - shift.span.start)
+}
+
 pub data Clash { earlier: Shift, later: Shift }
 
 pub fn Timesheet.new(shifts: [Shift]) -> Timesheet {

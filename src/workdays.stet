@@ -1,6 +1,6 @@
 // What a picker earns in a day, from bins and from paid rest breaks.
 import time { Date }
-import ./bins { SharedBin }
+import ./bins { Share, SharedBin }
 import ./money { Earnings, HourlyRate, Money }
 import ./spans { Minutes }
 import ./timesheet { Shift, Timesheet }
@@ -15,8 +15,15 @@ table breaks_within_eight_hours(minutes: Int) -> Int {
   else      => 2
 }
 
+// A break falls due at two hours, and another after six. Each comes again every eight hours.
+spec fn rest_due(day_length: Int) -> Int {
+  10 * ((day_length + 480 - 120) / 480 + (day_length + 480 - 361) / 480)
+}
+
 // A day's length runs from the first start to the last finish.
 fn break_minutes_for(day_length: Minutes) -> Minutes {
+  claim result == rest_due(day_length)
+
   breaks = 2 * (day_length / eight_hours) + breaks_within_eight_hours(day_length % eight_hours)
   breaks * minutes_per_break
 }
@@ -61,9 +68,25 @@ pub fn Workday.new(
 
 pub fn Workday.paid_minutes(self) -> Int { @worked + @break_minutes }
 
+// The day has every minute of these shifts, and pays for the breaks that are due between their
+// earliest start and their latest finish.
+pub spec fn Workday.is_made_of(self, shifts: [Shift], rate: HourlyRate) -> Bool {
+  start = shifts.map(shift => Int(shift.span.start)).min() else return false
+  end = shifts.map(shift => Int(shift.span.end)).max() else return false
+  @worked == timesheet.minutes_in(shifts)
+    and @break_minutes == rest_due(end - start)
+    and pays_for_breaks(@break_pay.units, self, rate)
+    and not pays_for_breaks(@break_pay.units - 1, self, rate)
+}
+
 // `shifts` are one picker's on one day, in order of time.
 fn from_shifts(shifts: [Shift], bin_pay: Earnings, rate: HourlyRate) -> Workday {
   require not shifts.is_empty()
+  claim result.picker == shifts[0].picker and result.date == shifts[0].date
+  claim result.bin_pay == bin_pay
+  claim if timesheet.is_in_order(shifts) and shifts.all(shift => shift.picker == result.picker) {
+    result.is_made_of(shifts, rate)
+  }
 
   first = shifts[0]
   day_length = shifts[shifts.size - 1].span.end - first.span.start
@@ -71,15 +94,70 @@ fn from_shifts(shifts: [Shift], bin_pay: Earnings, rate: HourlyRate) -> Workday 
   Workday.new(first.picker, first.date, worked, break_minutes_for(day_length), bin_pay, rate)
 }
 
-// Returns every picker's days, in order of picker and then of date.
-pub fn all(sheet: Timesheet, shared_bins: [SharedBin], rate: HourlyRate) -> List<Workday> {
-  var bin_pay = Map<(Text, Date), Money>()
-  for shared in shared_bins {
-    for share in shared.shares {
+// A picker, and a date.
+type Day = (Text, Date)
+
+spec fn cents_for(day: Day, shares: [Share]) -> Int {
+  shares.sum(share => if (share.work.picker, share.work.date) == day {
+    share.amount.units
+  } else {
+    0
+  })
+}
+
+spec fn cents_from_bins(day: Day, shared_bins: [SharedBin]) -> Int {
+  shared_bins.sum(shared => cents_for(day, shared.shares))
+}
+
+fn bin_pay_by_day(shared_bins: [SharedBin]) -> Map<Day, Money> {
+  claim every day: Day {
+    (result.get(day) else 0).units == cents_from_bins(day, shared_bins)
+  }
+
+  var bin_pay = Map<Day, Money>()
+  for bins_done, shared in shared_bins {
+    invariant every day: Day {
+      (bin_pay.get(day) else 0).units == cents_from_bins(day, shared_bins[..bins_done])
+    }
+
+    for done, share in shared.shares {
+      invariant every day: Day {
+        (bin_pay.get(day) else 0).units
+          == cents_from_bins(day, shared_bins[..bins_done]) + cents_for(day, shared.shares[..done])
+      }
+
       bin_pay.get_or_insert((share.work.picker, share.work.date), 0) += share.amount
     }
   }
 
+  bin_pay
+}
+
+spec fn has_each_day_once(days: [Workday], shifts: [Shift]) -> Bool {
+  (every shift in shifts {
+    any day in days { day.picker == shift.picker and day.date == shift.date }
+  })
+    and every i in 0..days.size {
+      every j in 0..i {
+        days[i].picker != days[j].picker or days[i].date != days[j].date
+      }
+    }
+}
+
+// Returns every picker's days, in order of picker and then of date.
+pub fn all(sheet: Timesheet, shared_bins: [SharedBin], rate: HourlyRate) -> List<Workday> {
+  claim has_each_day_once(result, sheet.shifts)
+
+  // A day has all of that picker's shifts and shares on that date, and no others.
+  claim every day in result {
+    day.is_made_of(
+      sheet.shifts.filter(shift => (shift.picker, shift.date) == (day.picker, day.date)),
+      rate,
+    ) and day.bin_pay.units == cents_from_bins((day.picker, day.date), shared_bins)
+  }
+
+  bin_pay = bin_pay_by_day(shared_bins)
   days = sheet.shifts.group_by(shift => (shift.picker, shift.date))
+  prove every _, shifts in days { timesheet.is_in_order(shifts) }
   days.map((day, shifts) => from_shifts(shifts, bin_pay.get(day) else 0, rate))
 }
