@@ -56,7 +56,8 @@ fn Failure.report(self) -> u8 {
   io.report(u8(exit_code), "pickers: {system.unquoted_line(message)}")
 }
 
-data Records { sheet: Timesheet, bins: List<SharedBin> }
+type Records { sheet: Timesheet, bins: List<SharedBin> }
+  claim every shared in @bins { shared.follows(@sheet.shifts) }
 
 fn read_file<T: Owned>(file: cli.File, parse: fn(Str) -> T fails Mistake | glue.LibraryError) -> T {
   text = io.read_text(file.path()) catch e { fail Failure.read_failed(e.unquoted()) }

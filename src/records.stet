@@ -32,6 +32,10 @@ fn clash_mistake(clash: Clash) -> Mistake {
 
 // Prices each bin by the older module, and shares it among those who worked on it.
 pub fn read_bins(text: Str, worked: Timesheet) -> List<SharedBin> {
+  claim if succeeds {
+    every shared in result { shared.follows(worked.shifts) }
+  }
+
   var crews = Spellings.new()
   for shift in worked.shifts { _ = crews.of(shift.crew) }
 

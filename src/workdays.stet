@@ -1,4 +1,6 @@
 // What a picker earns in a day, from bins and from paid rest breaks.
+part proofs/workdays
+
 import time { Date }
 import ./bins { Share, SharedBin }
 import ./money { Earnings, HourlyRate, Money }
@@ -136,24 +138,47 @@ fn bin_pay_by_day(shared_bins: [SharedBin]) -> Map<Day, Money> {
 spec fn has_each_day_once(days: [Workday], shifts: [Shift]) -> Bool {
   (every shift in shifts {
     any day in days { day.picker == shift.picker and day.date == shift.date }
-  })
-    and every i in 0..days.size {
-      every j in 0..i {
-        days[i].picker != days[j].picker or days[i].date != days[j].date
-      }
+  }) and has_no_day_twice(days)
+}
+
+spec fn has_no_day_twice(days: [Workday]) -> Bool {
+  every i in 0..days.size {
+    every j in 0..i {
+      days[i].picker != days[j].picker or days[i].date != days[j].date
     }
+  }
+}
+
+// Each day that a picker worked is there once. It has all their shifts and shares on that date, and
+// no others.
+pub spec fn are_days_of(
+  days: [Workday],
+  shifts: [Shift],
+  shared_bins: [SharedBin],
+  rate: HourlyRate,
+) -> Bool {
+  has_each_day_once(days, shifts) and every day in days {
+    day.is_made_of(
+      shifts.filter(shift => (shift.picker, shift.date) == (day.picker, day.date)),
+      rate,
+    ) and day.bin_pay.units == cents_from_bins((day.picker, day.date), shared_bins)
+  }
 }
 
 // Returns every picker's days, in order of picker and then of date.
 pub fn all(sheet: Timesheet, shared_bins: [SharedBin], rate: HourlyRate) -> List<Workday> {
-  claim has_each_day_once(result, sheet.shifts)
+  // A share from some other timesheet might have no day to be paid on.
+  proved require every shared in shared_bins { shared.follows(sheet.shifts) }
+  claim are_days_of(result, sheet.shifts, shared_bins, rate)
 
-  // A day has all of that picker's shifts and shares on that date, and no others.
-  claim every day in result {
-    day.is_made_of(
-      sheet.shifts.filter(shift => (shift.picker, shift.date) == (day.picker, day.date)),
-      rate,
-    ) and day.bin_pay.units == cents_from_bins((day.picker, day.date), shared_bins)
+  // No cent of a bin, and no minute of a shift, is lost or counted twice.
+  claim result.sum(day => day.bin_pay.units)
+      == shared_bins.sum(shared => shared.bin.price.units) by {
+    bins_are_paid_out(result, shared_bins, sheet.shifts)
+  }
+
+  claim result.sum(day => day.worked) == timesheet.minutes_in(sheet.shifts) by {
+    shifts_are_counted(result, sheet.shifts, rate, _ => true)
   }
 
   bin_pay = bin_pay_by_day(shared_bins)

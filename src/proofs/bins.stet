@@ -130,3 +130,15 @@ proof fn fits_in(stretch: Span, picker: Str, shifts: [Shift], end: Int) {
         + if last.picker == picker { last.span.count_shared_with(stretch) } else { 0 }
   }
 }
+
+pub proof fn every_share_has_a_shift(shared: SharedBin, shifts: [Shift]) {
+  require shared.follows(shifts)
+  claim every share in shared.shares {
+    any shift in shifts {
+      shift.picker == share.work.picker and shift.date == share.work.date
+    }
+  } by {
+    prove shared.shares.map(each => each.work).has(share.work)
+    minutes_need_a_shift(shared.bin, share.work.picker, share.work.date, shifts)
+  }
+}

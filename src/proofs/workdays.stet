@@ -1,0 +1,115 @@
+// Adding something up day by day loses nothing, and counts nothing twice.
+part of workdays
+
+proof fn counted_once(days: [Workday], wanted: Day, amount: Int) {
+  require has_no_day_twice(days)
+  decreases days.size
+  claim days.sum(day => if wanted == (day.picker, day.date) { amount } else { 0 })
+    == if any day in days { wanted == (day.picker, day.date) } { amount } else { 0 }
+
+  if days.size > 0 { counted_once(days[..days.size - 1], wanted, amount) }
+}
+
+proof fn sum_by_day<T: Exact>(
+  days: [Workday],
+  items: [T],
+  day_of: fn(T) -> Day,
+  amount: fn(T) -> Int,
+  total: fn(Workday) -> Int,
+) {
+  require has_no_day_twice(days)
+  require every item in items {
+    any day in days { day_of(item) == (day.picker, day.date) }
+  }
+
+  require every day in days {
+    total(day)
+      == items.sum(item => if day_of(item) == (day.picker, day.date) { amount(item) } else { 0 })
+  }
+
+  claim days.sum(total) == items.sum(amount)
+
+  prove every item in items {
+    amount(item)
+      == days.sum(day => if day_of(item) == (day.picker, day.date) { amount(item) } else { 0 })
+  } by {
+    counted_once(days, day_of(item), amount(item))
+  }
+
+  sum_by_rows_or_columns(
+    days,
+    items,
+    (day, item) => if day_of(item) == (day.picker, day.date) { amount(item) } else { 0 },
+    total,
+    amount,
+  )
+}
+
+// Every share comes from a shift, so it has a day to be paid on.
+proof fn bin_is_paid_out(days: [Workday], shared: SharedBin, shifts: [Shift]) {
+  require has_each_day_once(days, shifts), shared.follows(shifts)
+  claim days.sum(day => cents_for((day.picker, day.date), shared.shares)) == shared.bin.price.units
+
+  bins.every_share_has_a_shift(shared, shifts)
+  sum_by_day(
+    days,
+    shared.shares,
+    share => (share.work.picker, share.work.date),
+    share => share.amount.units,
+    day => cents_for((day.picker, day.date), shared.shares),
+  )
+}
+
+proof fn bins_are_paid_out(days: [Workday], shared_bins: [SharedBin], shifts: [Shift]) {
+  require has_each_day_once(days, shifts), every shared in shared_bins { shared.follows(shifts) }
+  require every day in days {
+    day.bin_pay.units == cents_from_bins((day.picker, day.date), shared_bins)
+  }
+
+  claim days.sum(day => day.bin_pay.units) == shared_bins.sum(shared => shared.bin.price.units)
+
+  prove every shared in shared_bins {
+    shared.bin.price.units == days.sum(day => cents_for((day.picker, day.date), shared.shares))
+  } by {
+    bin_is_paid_out(days, shared, shifts)
+  }
+
+  sum_by_rows_or_columns(
+    days,
+    shared_bins,
+    (day, shared) => cents_for((day.picker, day.date), shared.shares),
+    day => day.bin_pay.units,
+    shared => shared.bin.price.units,
+  )
+}
+
+// Any choice of days has just the minutes of the shifts on those days.
+pub proof fn shifts_are_counted(
+  days: [Workday],
+  shifts: [Shift],
+  rate: HourlyRate,
+  is_chosen: fn(Day) -> Bool,
+) {
+  require has_each_day_once(days, shifts)
+  require every day in days {
+    day.is_made_of(
+      shifts.filter(shift => (shift.picker, shift.date) == (day.picker, day.date)),
+      rate,
+    )
+  }
+
+  claim days.filter(day => is_chosen((day.picker, day.date))).sum(day => day.worked)
+    == timesheet.minutes_in(shifts.filter(shift => is_chosen((shift.picker, shift.date))))
+
+  sum_by_day(
+    days,
+    shifts,
+    shift => (shift.picker, shift.date),
+    shift => if is_chosen((shift.picker, shift.date)) {
+      shift.span.end - shift.span.start
+    } else {
+      0
+    },
+    day => if is_chosen((day.picker, day.date)) { day.worked } else { 0 },
+  )
+}
