@@ -13,7 +13,6 @@ import ./reports
 import ./sheets { Mistake }
 import ./timesheet { Timesheet }
 import ./top_ups { PeriodPay }
-import ./workdays
 
 // Works out orchard pickers' pay from two CSV files. SHIFTS has the columns picker, crew, date,
 // start and end. BINS has bin, grade, crew, date, start and end, and may have end_date.
@@ -77,7 +76,7 @@ fn read_records(shifts_file: cli.File, bins_file: cli.File) -> Records {
 }
 
 fn Records.pay(self, terms: Terms) -> List<PeriodPay> {
-  top_ups.by_period(workdays.all(@sheet, @bins, terms.rate), terms.calendar(), terms.rate)
+  top_ups.from_records(@sheet, @bins, terms.calendar(), terms.rate)
 }
 
 fn Records.compared(self, terms: Terms) -> List<Comparison> {

@@ -1,6 +1,9 @@
 // Tops each picker's pay up to the hourly guarantee, one checking period at a time.
+import ./bins { SharedBin }
 import ./money { Earnings, HourlyRate, Money }
 import ./periods { Calendar, Period }
+import ./proofs/sums
+import ./timesheet { Timesheet }
 import ./workdays { Workday }
 
 // One picker's pay for one checking period.
@@ -28,7 +31,13 @@ pub spec fn meets_guarantee(cents: Int, days: [Workday], rate: HourlyRate) -> Bo
 // Pay in its three parts, from either calculation.
 pub data Pay { bins: Money = 0, breaks: Money = 0, top_up: Money = 0 }
 
-pub fn Pay.total(self) -> Money { @bins + @breaks + @top_up }
+pub spec fn Pay.cents(self) -> Int { @bins.units + @breaks.units + @top_up.units }
+
+pub fn Pay.total(self) -> Money {
+  claim result.units == @cents()
+
+  @bins + @breaks + @top_up
+}
 
 pub fn Pay.sum(parts: [Pay]) -> Pay {
   Pay {
@@ -55,14 +64,27 @@ fn earned(days: [Workday]) -> Pay {
 }
 
 pub fn PeriodPay.due(self) -> Pay {
-  claim meets_guarantee(result.total().units, @days, @rate)
-  claim result.total().units == cents_earned(@days) + @top_up.units
+  claim meets_guarantee(result.cents(), @days, @rate)
+  claim result.bins.units == @days.sum(day => day.bin_pay.units) and result.top_up == @top_up
+  claim result.cents() == cents_earned(@days) + @top_up.units
 
   Pay { ..earned(@days), top_up: @top_up }
 }
 
+pub spec fn has_no_period_twice(pay: [PeriodPay]) -> Bool {
+  every i in 0..pay.size {
+    every j in 0..i {
+      pay[i].picker != pay[j].picker or pay[i].period != pay[j].period
+    }
+  }
+}
+
+pub spec fn cents_from_bins(pay: [PeriodPay]) -> Int {
+  pay.sum(period => period.days.sum(day => day.bin_pay.units))
+}
+
 // Returns the pay for each picker and period that `days` has, in the same order.
-pub fn by_period(days: [Workday], calendar: Calendar, rate: HourlyRate) -> List<PeriodPay> {
+fn by_period(days: [Workday], calendar: Calendar, rate: HourlyRate) -> List<PeriodPay> {
   // A period's top-up is worked out from all of that picker's days in it, and from no other day.
   // So a good period can't offset a poor one.
   claim every pay in result {
@@ -80,12 +102,77 @@ pub fn by_period(days: [Workday], calendar: Calendar, rate: HourlyRate) -> List<
     }
   }
 
-  claim every i in 0..result.size {
-    every j in 0..i {
-      result[i].picker != result[j].picker or result[i].period != result[j].period
-    }
+  claim has_no_period_twice(result)
+  claim cents_from_bins(result) == days.sum(day => day.bin_pay.units) by {
+    sums.by_key(
+      result,
+      pay => (pay.picker, pay.period),
+      pay => pay.days.sum(day => day.bin_pay.units),
+      days,
+      day => (day.picker, calendar.period_of(day.date)),
+      day => day.bin_pay.units,
+    )
   }
 
   groups = days.group_by(day => (day.picker, calendar.period_of(day.date)))
   groups.entry_list().map(group => PeriodPay.new(group.key.0, group.key.1, group.value, rate))
+}
+
+// Returns everyone's pay, in order of picker and then of period.
+pub fn from_records(
+  sheet: Timesheet,
+  shared_bins: [SharedBin],
+  calendar: Calendar,
+  rate: HourlyRate,
+) -> List<PeriodPay> {
+  proved require every shared in shared_bins { shared.follows(sheet.shifts) }
+
+  // Every shift is in one of its picker's periods.
+  claim every shift in sheet.shifts {
+    any pay in result {
+      pay.picker == shift.picker and pay.period == calendar.period_of(shift.date)
+    }
+  }
+
+  claim has_no_period_twice(result)
+
+  // The guarantee is met at this rate, for every minute that the timesheet has in the period.
+  claim every pay in result {
+    pay.rate == rate
+      and pay.days.sum(day => day.worked) == timesheet.minutes_in(
+        sheet.shifts.filter(
+          shift => (shift.picker, calendar.period_of(shift.date)) == (pay.picker, pay.period)
+        )
+      )
+  }
+
+  claim every pay in result {
+    every day in pay.days {
+      day.picker == pay.picker
+        and calendar.period_of(day.date) == pay.period
+        and day.follows(sheet.shifts, shared_bins, rate)
+    }
+  }
+
+  // Between them, the pickers get the price of all the bins.
+  claim cents_from_bins(result) == shared_bins.sum(shared => shared.bin.price.units)
+
+  days = workdays.all(sheet, shared_bins, rate)
+  all_pay = by_period(days, calendar, rate)
+  prove every pay in all_pay {
+    pay.days.sum(day => day.worked) == timesheet.minutes_in(
+      sheet.shifts.filter(
+        shift => (shift.picker, calendar.period_of(shift.date)) == (pay.picker, pay.period)
+      )
+    )
+  } by {
+    workdays.shifts_are_counted(
+      days,
+      sheet.shifts,
+      rate,
+      day => (day.0, calendar.period_of(day.1)) == (pay.picker, pay.period),
+    )
+  }
+
+  all_pay
 }

@@ -4,6 +4,7 @@ part proofs/workdays
 import time { Date }
 import ./bins { Share, SharedBin }
 import ./money { Earnings, HourlyRate, Money }
+import ./proofs/sums
 import ./spans { Minutes }
 import ./timesheet { Shift, Timesheet }
 
@@ -149,27 +150,23 @@ spec fn has_no_day_twice(days: [Workday]) -> Bool {
   }
 }
 
-// Each day that a picker worked is there once. It has all their shifts and shares on that date, and
-// no others.
-pub spec fn are_days_of(
-  days: [Workday],
+// The day has all of that picker's shifts and shares on its date, and no others.
+pub spec fn Workday.follows(
+  self,
   shifts: [Shift],
   shared_bins: [SharedBin],
   rate: HourlyRate,
 ) -> Bool {
-  has_each_day_once(days, shifts) and every day in days {
-    day.is_made_of(
-      shifts.filter(shift => (shift.picker, shift.date) == (day.picker, day.date)),
-      rate,
-    ) and day.bin_pay.units == cents_from_bins((day.picker, day.date), shared_bins)
-  }
+  @is_made_of(shifts.filter(shift => (shift.picker, shift.date) == (@picker, @date)), rate)
+    and @bin_pay.units == cents_from_bins((@picker, @date), shared_bins)
 }
 
 // Returns every picker's days, in order of picker and then of date.
 pub fn all(sheet: Timesheet, shared_bins: [SharedBin], rate: HourlyRate) -> List<Workday> {
   // A share from some other timesheet might have no day to be paid on.
   proved require every shared in shared_bins { shared.follows(sheet.shifts) }
-  claim are_days_of(result, sheet.shifts, shared_bins, rate)
+  claim has_each_day_once(result, sheet.shifts)
+  claim every day in result { day.follows(sheet.shifts, shared_bins, rate) }
 
   // No cent of a bin, and no minute of a shift, is lost or counted twice.
   claim result.sum(day => day.bin_pay.units)

@@ -1,49 +1,5 @@
-// Adding something up day by day loses nothing, and counts nothing twice.
+// Between them, the days have every share and every shift once.
 part of workdays
-
-proof fn counted_once(days: [Workday], wanted: Day, amount: Int) {
-  require has_no_day_twice(days)
-  decreases days.size
-  claim days.sum(day => if wanted == (day.picker, day.date) { amount } else { 0 })
-    == if any day in days { wanted == (day.picker, day.date) } { amount } else { 0 }
-
-  if days.size > 0 { counted_once(days[..days.size - 1], wanted, amount) }
-}
-
-proof fn sum_by_day<T: Exact>(
-  days: [Workday],
-  items: [T],
-  day_of: fn(T) -> Day,
-  amount: fn(T) -> Int,
-  total: fn(Workday) -> Int,
-) {
-  require has_no_day_twice(days)
-  require every item in items {
-    any day in days { day_of(item) == (day.picker, day.date) }
-  }
-
-  require every day in days {
-    total(day)
-      == items.sum(item => if day_of(item) == (day.picker, day.date) { amount(item) } else { 0 })
-  }
-
-  claim days.sum(total) == items.sum(amount)
-
-  prove every item in items {
-    amount(item)
-      == days.sum(day => if day_of(item) == (day.picker, day.date) { amount(item) } else { 0 })
-  } by {
-    counted_once(days, day_of(item), amount(item))
-  }
-
-  sum_by_rows_or_columns(
-    days,
-    items,
-    (day, item) => if day_of(item) == (day.picker, day.date) { amount(item) } else { 0 },
-    total,
-    amount,
-  )
-}
 
 // Every share comes from a shift, so it has a day to be paid on.
 proof fn bin_is_paid_out(days: [Workday], shared: SharedBin, shifts: [Shift]) {
@@ -51,12 +7,13 @@ proof fn bin_is_paid_out(days: [Workday], shared: SharedBin, shifts: [Shift]) {
   claim days.sum(day => cents_for((day.picker, day.date), shared.shares)) == shared.bin.price.units
 
   bins.every_share_has_a_shift(shared, shifts)
-  sum_by_day(
+  sums.by_key(
     days,
+    day => (day.picker, day.date),
+    day => cents_for((day.picker, day.date), shared.shares),
     shared.shares,
     share => (share.work.picker, share.work.date),
     share => share.amount.units,
-    day => cents_for((day.picker, day.date), shared.shares),
   )
 }
 
@@ -101,8 +58,10 @@ pub proof fn shifts_are_counted(
   claim days.filter(day => is_chosen((day.picker, day.date))).sum(day => day.worked)
     == timesheet.minutes_in(shifts.filter(shift => is_chosen((shift.picker, shift.date))))
 
-  sum_by_day(
+  sums.by_key(
     days,
+    day => (day.picker, day.date),
+    day => if is_chosen((day.picker, day.date)) { day.worked } else { 0 },
     shifts,
     shift => (shift.picker, shift.date),
     shift => if is_chosen((shift.picker, shift.date)) {
@@ -110,6 +69,11 @@ pub proof fn shifts_are_counted(
     } else {
       0
     },
-    day => if is_chosen((day.picker, day.date)) { day.worked } else { 0 },
+  )
+  filter_sum(days, day => is_chosen((day.picker, day.date)), day => day.worked)
+  filter_sum(
+    shifts,
+    shift => is_chosen((shift.picker, shift.date)),
+    shift => shift.span.end - shift.span.start,
   )
 }
