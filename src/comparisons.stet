@@ -9,26 +9,29 @@ import ./top_ups { Pay, PeriodPay }
 
 pub data Comparison { now: PeriodPay, paid: Pay }
 
-pub spec fn Comparison.cents_paid(self) -> Int {
-  @paid.bins.units + @paid.breaks.units + @paid.top_up.units
-}
-
 // This is negative if the older calculation paid more than was due.
 pub spec fn Comparison.cents_missing(self) -> Int {
-  top_ups.cents_earned(@now.days) + @now.top_up.units - @cents_paid()
+  top_ups.cents_earned(@now.days) + @now.top_up.units - @paid.cents()
 }
 
 pub fn Comparison.shortfall(self) -> Money {
   claim result.units == max(@cents_missing(), 0)
 
   // Once it's paid, the picker has had the guarantee for this period.
-  claim top_ups.meets_guarantee(@cents_paid() + result.units, @now.days, @now.rate)
+  claim top_ups.meets_guarantee(@paid.cents() + result.units, @now.days, @now.rate)
 
   max(@now.due().total() - @paid.total(), 0)
 }
 
 // The part of the shortfall that it takes just to reach the guarantee.
 pub fn Comparison.below_guarantee(self) -> Money {
+  claim 0 <= result.units <= max(@cents_missing(), 0)
+
+  // It's enough, and a cent less wouldn't be.
+  claim top_ups.meets_guarantee(@paid.cents() + result.units, @now.days, @now.rate)
+  claim result == 0
+    or not top_ups.meets_guarantee(@paid.cents() + result.units - 1, @now.days, @now.rate)
+
   guaranteed: Money = money.wages(@now.rate, @now.days.sum(day => day.paid_minutes()))
   max(guaranteed - @paid.total(), 0)
 }
@@ -68,7 +71,6 @@ fn pay_runs(sheet: Timesheet, shared_bins: [SharedBin], calendar: Calendar) -> M
   runs
 }
 
-// Returns a comparison for each item of `pay`, in the same order.
 pub fn with_older(
   pay: [PeriodPay],
   sheet: Timesheet,
@@ -76,6 +78,9 @@ pub fn with_older(
   calendar: Calendar,
   rate: HourlyRate,
 ) -> List<Comparison> {
+  // Every period is compared once, in the same order.
+  claim if succeeds { identical(result.map(compared => compared.now), pay) }
+
   var paid_by_period = Map<Period, Map<Text, Paid>>()
   for period, run in pay_runs(sheet, shared_bins, calendar) {
     paid_by_period[period] = Older.pay_run(run.shifts, run.bins, rate)

@@ -40,6 +40,10 @@ pub fn Pay.total(self) -> Money {
 }
 
 pub fn Pay.sum(parts: [Pay]) -> Pay {
+  claim result.bins.units == parts.sum(pay => pay.bins.units)
+  claim result.breaks.units == parts.sum(pay => pay.breaks.units)
+  claim result.top_up.units == parts.sum(pay => pay.top_up.units)
+
   Pay {
     bins: parts.sum(pay => pay.bins),
     breaks: parts.sum(pay => pay.breaks),
