@@ -30,10 +30,19 @@ fn clash_mistake(clash: Clash) -> Mistake {
   }
 }
 
+spec fn is_older_price(grade: Str, price: Price) -> Bool {
+  any Older.bin_price(asked) returned answer { asked == grade and answer == price }
+}
+
 // Prices each bin by the older module, and shares it among those who worked on it.
 pub fn read_bins(text: Str, worked: Timesheet) -> List<SharedBin> {
   claim if succeeds {
     every shared in result { shared.follows(worked.shifts) }
+  }
+
+  // Each bin has the price that the older module gave for its own grade.
+  claim if succeeds {
+    every shared in result { is_older_price(shared.bin.grade, shared.bin.price) }
   }
 
   var crews = Spellings.new()
@@ -42,6 +51,9 @@ pub fn read_bins(text: Str, worked: Timesheet) -> List<SharedBin> {
   var sheet = Sheet.open(text, ["bin", "grade", "crew", "date", "start", "end"])
   var listed = List<Bin>(), lines_by_ticket = Map<Text, Int>(), prices = Map<Text, Price>()
   while sheet.next() {
+    invariant every known, price in prices { is_older_price(known, price) }
+    invariant every bin in listed { is_older_price(bin.grade, bin.price) }
+
     ticket = sheet.text("bin")
     first_line = lines_by_ticket.get_or_insert(sheets.name_key(ticket), sheet.line())
     if first_line != sheet.line() {
