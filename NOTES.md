@@ -36,8 +36,9 @@
 - Times are New Zealand clock times, and minutes are those that really passed. A time that the
   clocks skipped or showed twice is refused.
 - A shift ends by 24:00, so night work takes two rows and counts as two days. Years run from 1 to 9998.
-- Names of pickers and crews, and tickets, ignore case and extra spaces. Macrons count, so Hemi and
-  Hēmi are two people. The timesheet's first spelling is printed.
+- Names of pickers and crews, and tickets, ignore case, extra spaces, invisible characters and the
+  shape of an apostrophe. Macrons count, so Hemi and Hēmi are two people. The timesheet's first
+  spelling is printed.
 - The two files are the whole pay run, at one rate and one set of prices. A period that they cover
   only in part is checked on that part.
 - The older calculation is run once for each checking period, at the same rate, and its answer is

@@ -24,6 +24,18 @@ test "spelling a name differently doesn't get a picker into two crews" {
   }
 }
 
+test "a character that can't be seen doesn't make a second picker or a second bin" {
+  unseen = each("\u{200b}", "\u{ad}", "\u{feff}", " \u{2060}")
+  expect read_timesheet("{shifts}\nAna{unseen},South,2027-03-01,11:59,13:00") fails Mistake {
+    line: 4,
+    message: "Ana is already in crew North at that time (line 2)",
+  }
+
+  expect bins_from(
+    "1,juice,North,2027-03-01,07:00,08:00,\n1{unseen},juice,North,2027-03-01,07:00,08:00,"
+  ) fails Mistake { line: 3, message: "bin 1{unseen} is already listed (line 2)" }
+}
+
 test "a bin can't be paid twice" {
   expect bins_from(
     "a1,juice,North,2027-03-01,07:00,08:00,\nA1,juice,North,2027-03-01,08:00,09:00,"

@@ -13,7 +13,24 @@ pub type Spellings { by_key: Map<Text, Text> = Map() }
 
 pub fn Spellings.new() -> Spellings { Spellings {} }
 
-pub fn name_key(name: Str) -> Text { unicode.name_key(unicode.words(name).list().join(" ")) }
+pub fn name_key(name: Str) -> Text {
+  // Nobody who checks the file could tell names apart by these characters.
+  var plain = ""
+  for char in name.chars {
+    if is_like_apostrophe(char) {
+      plain.push('\'')
+    } else if not unicode.is_default_ignorable(char) {
+      plain.push_char(char)
+    }
+  }
+
+  unicode.name_key(unicode.words(plain).join(" "))
+}
+
+// The curly quotes, and the letters for a glottal stop in Pacific names.
+fn is_like_apostrophe(char: Char) -> Bool {
+  char is '\u{2018}' | '\u{2019}' | '\u{2bb}' | '\u{2bc}'
+}
 
 // Returns the first spelling that was seen of this name.
 pub fn Spellings.of(edit self, name: Str) -> Text { @by_key.get_or_insert(name_key(name), name) }

@@ -48,3 +48,11 @@ test "case, spacing and how a macron was typed don't make a new name" {
   expect names.of(each("hēmi  TANE", "He\u{304}mi\u{a0}Tane")) == "Hēmi Tane"
   expect names.of("Hemi Tane") == "Hemi Tane"
 }
+
+test "the shape of an apostrophe doesn't make a new name" {
+  var names = Spellings.new()
+  expect names.of("Ma'afu") == "Ma'afu"
+  expect names.of(each("Ma\u{2018}afu", "Ma\u{2019}afu", "Ma\u{2bb}afu", "Ma\u{2bc}afu"))
+    == "Ma'afu"
+  expect names.of("Maafu") == "Maafu"
+}
