@@ -27,7 +27,7 @@
   guaranteed. Other gaps are unpaid.
 - Break pay and the guarantee round up to the cent.
 - A bin's odd cents go to the shares that lost most by rounding. Ties go to the earlier day, and
-  then by name.
+  then by name as it's printed, with A to Z before a to z.
 - A bin that's left overnight pays on each day that it was worked on. The older calculation pays it
   all on the day when it's finished.
 - A crew may fill several bins at once, and each is shared by itself.

@@ -30,6 +30,8 @@ test "odd cents go to those who lost most by rounding, and then by name" {
     == "Ana 30 8.33, Ben 60 16.67"
   expect shares_of(bin, ["Cai", "Ben", "Ana"].map(name => shift(name, "A", 1, 0, 60)))
     == "Ana 60 8.34, Ben 60 8.33, Cai 60 8.33"
+  expect shares_of(bin, ["ana", "Ben", "Cai"].map(name => shift(name, "A", 1, 0, 60)))
+    == "Ben 60 8.34, Cai 60 8.33, ana 60 8.33"
 }
 
 test "a bin that's left overnight pays for each day's work on it" {

@@ -17,6 +17,7 @@ test read {
   "2027-03-01,22:00,02:00"     => "the end isn't after the start"
   "2027-03-01,09:00,"          => "end is blank"
   "2027-03-01,09:00,24:01"     => `end should be a time such as 07:30, but is "24:01"`
+  "2027-03-01,0900,10:00"      => `start should be a time such as 07:30, but is "0900"`
   "2027-03-01,9:5,10:00"       => `start should be a time such as 07:30, but is "9:5"`
   "2027-03-01,\u{1b}[2J,10:00" => "start has a control character in it"
   "2027-02-29,09:00,10:00"     => `date should be a date such as 2027-03-01, but is "2027-02-29"`
@@ -30,6 +31,23 @@ test "minutes are those that really passed when the clocks changed" {
     == "02:30 came twice on 2027-04-04, when the clocks went back"
   expect read("2027-09-26,02:30,04:00")
     == "there was no 02:30 on 2027-09-26, when the clocks went forward"
+}
+
+// Shares are found by date, so they rely on a shift's minutes lying within its own day.
+test "each day ends at the minute when the next begins" {
+  dates = Date { year: 2026, month: 1, day: 1 }.through(Date { year: 2029, month: 1, day: 1 })
+  var sheet = Sheet.open("start,end\n0:00,24:00\n", ["start", "end"])
+  expect sheet.next()
+
+  days = dates.map(date => sheet.span(date, date))
+  for at in 1..days.size { expect days[at - 1].end == days[at].start }
+}
+
+test "a column that's there twice is a mistake" {
+  expect Sheet.open("picker,Picker\n", ["picker"]) fails Mistake {
+    line: 1,
+    message: "two columns have the same name",
+  }
 }
 
 test "a spreadsheet's marks, headings and empty rows are accepted" {
