@@ -125,16 +125,6 @@ fn work_within(span: Span, date: Date, shifts: [Shift]) -> List<Work> {
   runs = timesheet.by_picker(shifts)
   var work = List<Work>()
   for at, own in runs {
-    invariant every part in work {
-      part.date == date
-        and part.minutes > 0
-        and part.minutes == minutes_within(span, part.picker, shifts)
-    }
-
-    invariant every i in 0..work.size {
-      every j in 0..i { work[j].picker < work[i].picker }
-    }
-
     invariant at == runs.size or every part in work { part.picker < runs[at][0].picker }
     invariant every i in 0..at {
       if minutes_within(span, runs[i][0].picker, shifts) > 0 {
@@ -144,9 +134,7 @@ fn work_within(span: Span, date: Date, shifts: [Shift]) -> List<Work> {
 
     minutes = own.sum(shift => Int(shift.span.minutes_shared_with(span)))
     prove minutes == own.sum(shift => shift.span.count_shared_with(span))
-    prove identical(own, shifts.filter(shift => shift.picker == own[0].picker))
     prove minutes == minutes_within(span, own[0].picker, shifts)
-    prove if at + 1 < runs.size { own[0].picker < runs[at + 1][0].picker }
     if minutes > 0 { work.push(Work { picker: own[0].picker, date, minutes }) }
   }
 
@@ -184,7 +172,6 @@ fn share(bin: Bin, crews: Crews) -> SharedBin {
   claim succeeds == bin.can_be_shared(crews.shifts)
   claim if succeeds { result.bin == bin and result.follows(crews.shifts) }
 
-  proof time.epoch_day_is_monotonic(bin.last_day, bin.first_day)
   for date in [bin.first_day, bin.last_day] {
     if work_on(bin, date, crews).is_empty() { fail NobodyWorked { bin, date } }
   }
@@ -194,9 +181,7 @@ fn share(bin: Bin, crews: Crews) -> SharedBin {
   for at, date in days {
     invariant is_work_before(work, bin, time.epoch_day(bin.first_day) + at, crews.shifts)
 
-    days_work = work_on(bin, date, crews)
-    proof one_more_day(work, days_work, bin, date, crews.shifts)
-    work.append(days_work)
+    work.append(work_on(bin, date, crews))
   }
 
   SharedBin.new(bin, work)
@@ -234,8 +219,6 @@ pub proof fn nobody_is_paid_in_two_crews_at_once(
       }
     }
   } by {
-    prove a.shares.map(share => share.work).has(in_a.work)
-    prove b.shares.map(share => share.work).has(in_b.work)
     crews_share_no_shift(a.bin, in_a.work, b.bin, in_b.work, stretch, sheet.shifts)
     fits_in(stretch, in_a.work.picker, sheet.shifts, stretch.end)
   }

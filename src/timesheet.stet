@@ -63,6 +63,7 @@ pub proof fn no_minute_counts_twice(sheet: Timesheet, i: Size, j: Size, minute: 
   claim i == j
 }
 
+// The proof only matches its runs with the code's if both name the same function.
 fn picker_of(shift: Shift) -> Str { shift.picker }
 
 // Returns each picker's shifts, in order of picker.
@@ -81,7 +82,5 @@ pub fn by_picker(shifts: [Shift]) -> List<[Shift]> {
   }
 
   proof one_run_each(shifts)
-  runs = shifts.chunks_by(picker_of)
-  prove identical(runs, shifts.chunks_by(picker_of))
-  runs
+  shifts.chunks_by(picker_of)
 }

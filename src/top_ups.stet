@@ -150,6 +150,7 @@ pub fn from_records(
       )
   }
 
+  // A period has only its own days, each with its own shares and breaks.
   claim every pay in result {
     every day in pay.days {
       day.picker == pay.picker

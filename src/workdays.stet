@@ -119,10 +119,6 @@ fn bin_pay_by_day(shared_bins: [SharedBin]) -> Map<Day, Money> {
 
   var bin_pay = Map<Day, Money>()
   for bins_done, shared in shared_bins {
-    invariant every day: Day {
-      (bin_pay.get(day) else 0).units == cents_from_bins(day, shared_bins[..bins_done])
-    }
-
     for done, share in shared.shares {
       invariant every day: Day {
         (bin_pay.get(day) else 0).units

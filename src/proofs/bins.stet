@@ -56,10 +56,6 @@ proof fn one_crew_suffices(work: [Work], bin: Bin, date: Date, shifts: [Shift]) 
   claim is_days_work(work, bin, date, shifts)
   claim (work.size > 0) == bin.was_worked_on(date, shifts)
 
-  prove every part in work { part.minutes == bin.minutes_by(part.picker, date, shifts) } by {
-    own_shifts_suffice(bin, part.picker, date, shifts)
-  }
-
   prove every shift in shifts {
     if shift.date == date and bin.minutes_from(shift) > 0 {
       any part in work { part.picker == shift.picker }
@@ -67,7 +63,6 @@ proof fn one_crew_suffices(work: [Work], bin: Bin, date: Date, shifts: [Shift]) 
   } by {
     minutes_need_a_shift(bin, shift.picker, date, shifts)
     own_shifts_suffice(bin, shift.picker, date, shifts)
-    prove crew.has(shift)
   }
 
   if work.size > 0 { minutes_need_a_shift(bin, work[0].picker, date, shifts) }
@@ -83,19 +78,6 @@ spec fn is_work_before(work: [Work], bin: Bin, end: Int, shifts: [Shift]) -> Boo
         any part in work { part.picker == shift.picker and part.date == shift.date }
       }
     }
-}
-
-proof fn one_more_day(work: [Work], more: [Work], bin: Bin, date: Date, shifts: [Shift]) {
-  require is_work_before(work, bin, time.epoch_day(date), shifts)
-  require is_days_work(more, bin, date, shifts)
-  claim is_work_before(work + more, bin, time.epoch_day(date) + 1, shifts)
-
-  time.epoch_day_round_trip(date)
-  prove every shift in shifts {
-    if time.epoch_day(shift.date) == time.epoch_day(date) { shift.date == date }
-  } by {
-    time.epoch_day_round_trip(shift.date)
-  }
 }
 
 proof fn crews_share_no_shift(
@@ -125,9 +107,6 @@ proof fn fits_in(stretch: Span, picker: Str, shifts: [Shift], end: Int) {
   if shifts.last() is some(last) {
     earlier = shifts[..shifts.size - 1]
     fits_in(stretch, picker, earlier, if last.picker == picker { last.span.start } else { end })
-    prove minutes_within(stretch, picker, shifts)
-      == minutes_within(stretch, picker, earlier)
-        + if last.picker == picker { last.span.count_shared_with(stretch) } else { 0 }
   }
 }
 
@@ -137,8 +116,5 @@ pub proof fn every_share_has_a_shift(shared: SharedBin, shifts: [Shift]) {
     any shift in shifts {
       shift.picker == share.work.picker and shift.date == share.work.date
     }
-  } by {
-    prove shared.shares.map(each => each.work).has(share.work)
-    minutes_need_a_shift(shared.bin, share.work.picker, share.work.date, shifts)
   }
 }

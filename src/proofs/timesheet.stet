@@ -29,7 +29,6 @@ proof fn one_run_each(shifts: [Shift]) {
     prove if end < shifts.size { shifts[end].picker != shifts[0].picker }
     prove every shift in rest { shifts[0].picker < shift.picker }
     one_run_each(rest)
-    prove identical(shifts, first + rest)
     prove every run in later { rest.has(run[0]) }
     prove every run in later {
       identical(run, shifts.filter(shift => shift.picker == run[0].picker))

@@ -1,11 +1,11 @@
 // Between them, the days have every share and every shift once.
 part of workdays
 
-// Every share comes from a shift, so it has a day to be paid on.
 proof fn bin_is_paid_out(days: [Workday], shared: SharedBin, shifts: [Shift]) {
   require has_each_day_once(days, shifts), shared.follows(shifts)
   claim days.sum(day => cents_for((day.picker, day.date), shared.shares)) == shared.bin.price.units
 
+  // Every share comes from a shift, so it has a day to be paid on.
   bins.every_share_has_a_shift(shared, shifts)
   sums.by_key(
     days,
