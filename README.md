@@ -45,22 +45,53 @@ It exits with 1 for a wrong record, naming the file and line, 2 for a wrong opti
 file, 3 if output was lost, and 4 if the Python module failed.
 
 ## What's proved
-- A bin's shares add up to its price, and each is less than a cent from its exact part by minutes.
-  Finding who worked on the bin, and for how long, is only tested.
+The proofs start from the shifts and bins as they've been read, and stop at the amounts that are
+handed to the reports. They're about runs that finish, and don't rule out a crash.
+
+**Bins**
+- A bin's price is one that the older module gave for its grade.
+- Its shares add up to that price, and each is less than a cent from its exact part by minutes.
+- Everyone who was in its crew while it was being filled has one share for each day that they worked
+  on it, with exactly those minutes. Nobody else has any. This goes by the shifts that are dated from
+  the bin's first day to its last. That a shift's times fall on its date is only tested.
+- A bin that's been read is always shared, unless nobody worked on it on its first day or its last.
+
+**Crews**
 - No accepted timesheet has a picker in two shifts at once, and it keeps every shift that it was
   given. Matching different spellings of a name is only tested.
-- A day's breaks get the fewest cents that meet both that day's piece rate and the guarantee. How
-  many breaks are due is only tested.
-- In every checking period, a picker's pay meets the guarantee for their work and breaks, and the
-  top-up has no cent more than that takes.
+- Nobody is paid in two crews at once. If two crews each fill a bin within some stretch of time, a
+  picker's share of one and share of the other are for no more minutes than that stretch has.
+
+**Days and breaks**
+- Each minute of a shift, and each cent of a share, reaches that picker's day for that date, once.
+  Between them, the pickers get exactly the price of all the bins.
+- A day has the rest breaks that are due from its earliest start to its latest finish. They get the
+  fewest cents that meet both that day's piece rate and the guarantee.
+
+**The guarantee**
+- Every shift is in one checking period. In each, a picker's pay meets the guarantee for all their
+  minutes on the timesheet and their breaks, and the top-up has no cent more than that takes.
 - A top-up is worked out from all of that picker's days in its period, and from no others, so a good
-  period can't offset a poor one. Adding shifts and shares up into days is only tested.
+  period can't offset a poor one.
+
+**Shortfalls**
+- Each picker's period is compared once, with the older module's answer for that picker. The module
+  is given the same rate, and just that period's shifts and bins. Copying each one's fields for
+  Python is only tested.
 - Paying a period's shortfall brings it to at least the guarantee, and an overpaid period takes
   nothing off the total that's owed.
+- A period's "Below guarantee" is the fewest cents that bring what was paid up to the guarantee, and
+  is never more than its shortfall.
 
 ## What's only tested
-Besides those jobs: reading the files, the older module and what's passed to it, the "Below
-guarantee" column, gross totals, and printing. Payslips, comparisons and shortfalls are checked against a
-minute-by-minute model on generated records, and on a season of 180,000 shifts and 180,000 bins,
-which takes each command a few seconds. Python's amounts are checked on every call to be whole
-cents, and not negative.
+Besides those jobs: reading the files and options, refusing a ticket that's listed twice, the older
+module itself, and the reports, including the order of their rows and what goes into each total.
+
+All four reports are checked against a minute-by-minute model. Its generated records have up to six
+pickers, three crews and sixteen days of work, with days off between them. They cross the ends of
+weeks and fortnights, both changes of the clocks, a new year and a leap day. A season of 180,000
+shifts and 180,000 bins is checked to add up, and takes each command a few seconds.
+
+## What's checked as it runs
+Python's amounts are checked on every call to be whole cents and not negative, and each of its pay
+runs to have an answer for every picker.
