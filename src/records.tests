@@ -78,3 +78,14 @@ test "a damaged file is read or refused, and never crashes" (is_bins: Bool, at: 
     return
   }
 }
+
+// Who is paid for a bin that's begun on Ana's day and finished on Ben's, with these last columns.
+fn paid_for_overnight_bin(headings: Str, cells: Str) -> List<Text> {
+  text = "bin,grade,crew,date,start,end,{headings}\n1,juice,North,2027-03-01,11:00,11:30,{cells}"
+  read_bins(text, read_timesheet(shifts))[0].shares.map(share => share.work.picker)
+}
+
+test "an overnight bin pays for both days, however end_date is typed" {
+  heading = each("end_date", "End Date", "end_date\u{a0}", "end_date\u{200b}")
+  expect paid_for_overnight_bin(heading, "2027-03-02") == ["Ana", "Ben"]
+}
