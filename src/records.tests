@@ -1,3 +1,5 @@
+import csv
+
 const shifts = """
   picker,crew,date,start,end
   Ana,North,2027-03-01,07:00,12:00
@@ -88,4 +90,14 @@ fn paid_for_overnight_bin(headings: Str, cells: Str) -> List<Text> {
 test "an overnight bin pays for both days, however end_date is typed" {
   heading = each("end_date", "End Date", "end_date\u{a0}", "end_date\u{200b}")
   expect paid_for_overnight_bin(heading, "2027-03-02") == ["Ana", "Ben"]
+}
+
+test "no heading gets an overnight bin paid as one day's" (heading: Text) {
+  var writer = csv.Writer.for_programs(',')
+  writer.write_row(["note", heading])
+  paid = paid_for_overnight_bin(writer.take_text().trim_end(), ",2027-03-02") catch Mistake(_) {
+    return
+  }
+
+  expect paid == ["Ana", "Ben"]
 }
