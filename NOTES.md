@@ -30,6 +30,8 @@
   then by name as it's printed, with A to Z before a to z.
 - A bin that's left overnight pays on each day that it was worked on. The older calculation pays it
   all on the day when it's finished.
+- Headings are matched as names are, and a space counts as an underscore. If the bins have no
+  end_date column, a row with a later date in an extra column is refused, in case that's its last day.
 - A crew may fill several bins at once, and each is shared by itself.
 - A bin is refused if its ticket is listed twice, its grade has no price, or nobody in its crew
   worked on it on its first day or its last. One wrong record stops the whole run.

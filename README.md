@@ -37,6 +37,7 @@ and rest breaks, and the command adds the paid breaks that they're due.
     Ana,North,2027-03-01,07:00,11:00
 
 The second has a row for each bin. `end_date` is only needed for one that's finished on a later day.
+Both files may have other columns, which are ignored.
 
     bin,grade,crew,date,start,end,end_date
     101,premium,North,2027-03-01,07:00,08:00,

@@ -62,7 +62,7 @@ pub fn read_bins(text: Str, worked: Timesheet) -> List<SharedBin> {
 
     grade = sheet.text("grade")
     first_day = sheet.date("date")
-    last_day = if sheet.is_blank("end_date") { first_day } else { sheet.date("end_date") }
+    last_day = sheet.last_day(first_day)
     listed.push(Bin {
       ticket,
       grade,

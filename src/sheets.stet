@@ -35,19 +35,23 @@ fn is_like_apostrophe(char: Char) -> Bool {
 // Returns the first spelling that was seen of this name.
 pub fn Spellings.of(edit self, name: Str) -> Text { @by_key.get_or_insert(name_key(name), name) }
 
-pub type Sheet { reader: csv.Reader, zone: Zone }
+pub type Sheet { reader: csv.Reader, required: [Str], zone: Zone }
 
 // The file may have other columns too, and in any order.
 pub fn Sheet.open(text: Str, columns: [Str]) -> Sheet {
   var reader = csv.named_reader(text, ',') catch e { fail not_csv(e) }
-  reader.rename_columns(name => name.trim().lower_ascii()) catch e { fail not_csv(e) }
+  reader.rename_columns(name => name_key(name).replace(" ", "_")) catch e { fail not_csv(e) }
   for column in columns {
     if not reader.names.has(column) {
       fail Mistake { line: 1, message: "there's no column named {column}" }
     }
   }
 
-  Sheet { reader, zone: tzdata.load("Pacific/Auckland") else panic("tzdata has New Zealand") }
+  Sheet {
+    reader,
+    required: columns,
+    zone: tzdata.load("Pacific/Auckland") else panic("tzdata has New Zealand"),
+  }
 }
 
 fn not_csv(problem: csv.ParseError) -> Mistake {
@@ -67,11 +71,6 @@ pub fn Sheet.line(self) -> Int { @reader.line }
 
 pub fn Sheet.mistake(self, message: Str) -> Mistake { Mistake { line: @line(), message } }
 
-// A column that the file doesn't have counts as blank.
-pub fn Sheet.is_blank(self, column: Str) -> Bool {
-  unicode.trim(@reader.get(column) else "").is_empty()
-}
-
 pub fn Sheet.text(self, column: Str) -> Text {
   text = unicode.trim(@reader.get(column) else "")
   if text.is_empty() { fail @mistake("{column} is blank") }
@@ -87,6 +86,26 @@ pub fn Sheet.date(self, column: Str) -> Date {
   text = @text(column)
   if Date.parse(text) is some(date) and 0 < date.year < 9999 { return date }
   fail @mistake("{column} should be a date such as 2027-03-01, but is \"{text}\"")
+}
+
+// Reads the column end_date, which is only needed for a row that ends on a later day.
+pub fn Sheet.last_day(self, first_day: Date) -> Date {
+  if @reader.get("end_date") is some(cell) {
+    return if unicode.trim(cell).is_empty() { first_day } else { @date("end_date") }
+  }
+
+  // It may be there under another heading, and to ignore it would pay the wrong people.
+  for at, heading in @reader.names {
+    if not @required.has(heading)
+        and Date.parse(unicode.trim(@reader.row[at])) is some(date)
+        and date > first_day {
+      fail @mistake(
+        "if {date} is when this ended, name its column end_date; if not, add an empty end_date column"
+      )
+    }
+  }
+
+  first_day
 }
 
 // Reads the columns start and end, which are New Zealand clock times on these two dates.
