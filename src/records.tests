@@ -114,3 +114,12 @@ test "another column's date is only refused if it could be the bin's last day" {
   dated_ticket = "bin,grade,crew,date,start,end\n2027-03-02,juice,North,2027-03-01,11:00,11:30"
   expect read_bins(dated_ticket, read_timesheet(shifts)).size == 1
 }
+
+test "another apostrophe or hyphen doesn't get a picker into two crews" {
+  retyped = each("Mary-Jo Ma`afu", "Mary-Jo Ma\u{b4}afu", "Mary\u{2011}Jo Ma'afu")
+  rows = "Mary-Jo Ma'afu,North,2027-03-01,07:00,08:00\n{retyped},South,2027-03-01,07:00,08:00"
+  expect read_timesheet("{shifts}\n{rows}") fails Mistake {
+    line: 5,
+    message: "Mary-Jo Ma'afu is already in crew North at that time (line 4)",
+  }
+}
