@@ -39,8 +39,8 @@
   clocks skipped or showed twice is refused.
 - A shift ends by 24:00, so night work takes two rows and counts as two days. Years run from 1 to 9998.
 - Names of pickers and crews, and tickets, ignore case, extra spaces, invisible characters and the
-  shape of an apostrophe. Macrons count, so Hemi and Hēmi are two people. The timesheet's first
-  spelling is printed.
+  shape of an apostrophe or a hyphen. Macrons count, so Hemi and Hēmi are two people. The
+  timesheet's first spelling is printed.
 - The two files are the whole pay run, at one rate and one set of prices. A period that they cover
   only in part is checked on that part.
 - The older calculation is run once for each checking period, at the same rate, and its answer is

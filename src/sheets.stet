@@ -14,11 +14,13 @@ pub type Spellings { by_key: Map<Text, Text> = Map() }
 pub fn Spellings.new() -> Spellings { Spellings {} }
 
 pub fn name_key(name: Str) -> Text {
-  // Nobody who checks the file could tell names apart by these characters.
+  // Someone who checks the file wouldn't tell names apart by these characters.
   var plain = ""
   for char in name.chars {
     if is_like_apostrophe(char) {
       plain.push('\'')
+    } else if is_like_hyphen(char) {
+      plain.push('-')
     } else if not unicode.is_default_ignorable(char) {
       plain.push_char(char)
     }
@@ -27,9 +29,19 @@ pub fn name_key(name: Str) -> Text {
   unicode.name_key(unicode.words(plain).join(" "))
 }
 
-// The curly quotes, and the letters for a glottal stop in Pacific names.
-fn is_like_apostrophe(char: Char) -> Bool {
-  char is '\u{2018}' | '\u{2019}' | '\u{2bb}' | '\u{2bc}'
+table is_like_apostrophe(char: Char) -> Bool {
+  '\u{2018}' or '\u{2019}' or '\u{201b}'    => true  // curly quotes
+  '\u{2bb}'..='\u{2bf}'                     => true  // glottal stops, as in Pacific names
+  '\u{a78b}' or '\u{a78c}'                  => true  // the saltillo, another glottal stop
+  '`' or '\u{b4}' or '\u{2ca}' or '\u{2cb}' => true  // accents with no letter under them
+  '\u{2b9}' or '\u{2032}' or '\u{2035}'     => true  // primes
+  '\u{55a}' or '\u{ff07}' or '\u{ff40}'     => true  // Armenian and full-width forms
+  else                                      => false
+}
+
+// The dashes, and the minus sign.
+fn is_like_hyphen(char: Char) -> Bool {
+  unicode.category(char) == :dash_punctuation or char == '\u{2212}'
 }
 
 // Returns the first spelling that was seen of this name.
