@@ -123,3 +123,10 @@ test "another apostrophe or hyphen doesn't get a picker into two crews" {
     message: "Mary-Jo Ma'afu is already in crew North at that time (line 4)",
   }
 }
+
+test "a picker whose name can't be seen is refused" {
+  expect read_timesheet("{shifts}\n\u{200b},North,2027-03-01,07:00,12:00") fails Mistake {
+    line: 4,
+    message: "picker is blank",
+  }
+}
