@@ -74,3 +74,24 @@ test "the shape of an apostrophe doesn't make a new name" {
     == "Ma'afu"
   expect names.of("Maafu") == "Maafu"
 }
+
+// What a cell in the column picker is read as, or what's wrong with it.
+fn read_picker(cell: Str) -> Text {
+  {
+    var sheet = Sheet.open("picker,crew\n\"{cell}\",North\n", ["picker"])
+    expect sheet.next()
+    sheet.text("picker")
+  } catch mistake {
+    mistake.message
+  }
+}
+
+test "a cell is blank if it has only what names ignore" {
+  for code in 0..=0x10ffff {
+    char = Char.of(u32(code)) else continue
+    if name_key("{char}").is_empty() {
+      expect read_picker("{char}") == "picker is blank"
+      expect read_picker(" {char} \u{200b}") == "picker is blank"
+    }
+  }
+}
