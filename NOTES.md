@@ -41,6 +41,8 @@
 - Names of pickers and crews, and tickets, ignore case, extra spaces, invisible characters and the
   shape of an apostrophe or a hyphen. Macrons count, so Hemi and Hēmi are two people. The
   timesheet's first spelling is printed.
+- A cell with nothing visible in it is blank, and a row of blank cells is skipped. Any other cell
+  that's read is refused if it has a control character or a mark for the direction of text.
 - The two files are the whole pay run, at one rate and one set of prices. A period that they cover
   only in part is checked on that part.
 - The older calculation is run once for each checking period, at the same rate, and its answer is

@@ -130,3 +130,8 @@ test "a picker whose name can't be seen is refused" {
     message: "picker is blank",
   }
 }
+
+test "a row or an end_date that only looks empty is empty" {
+  expect read_timesheet("{shifts}\n\u{a0},,\u{200b},,").shifts.size == 2
+  expect paid_for_overnight_bin("end_date", "\u{200b}") == ["Ana"]
+}

@@ -70,10 +70,14 @@ fn not_csv(problem: csv.ParseError) -> Mistake {
   Mistake { line: problem.line, message: "{problem.kind.message()}" }
 }
 
+fn looks_blank(cell: Str) -> Bool {
+  cell.chars.all(char => char.is_space() or unicode.is_default_ignorable(char))
+}
+
 // Moves to the next row that has anything in it, or returns false if none is left.
 pub fn Sheet.next(edit self) -> Bool {
   while (@reader.next() catch e { fail not_csv(e) }) {
-    if not @reader.row.all(cell => cell.is_blank()) { return true }
+    if not @reader.row.all(cell => looks_blank(cell)) { return true }
   }
 
   false
@@ -85,7 +89,7 @@ pub fn Sheet.mistake(self, message: Str) -> Mistake { Mistake { line: @line(), m
 
 pub fn Sheet.text(self, column: Str) -> Text {
   text = unicode.trim(@reader.get(column) else "")
-  if text.is_empty() { fail @mistake("{column} is blank") }
+  if looks_blank(text) { fail @mistake("{column} is blank") }
   if text.chars.any(char => char.is_unsafe_to_print()) {
     fail @mistake("{column} has a control character in it")
   }
@@ -103,7 +107,7 @@ pub fn Sheet.date(self, column: Str) -> Date {
 // Reads the column end_date, which is only needed for a row that ends on a later day.
 pub fn Sheet.last_day(self, first_day: Date) -> Date {
   if @reader.get("end_date") is some(cell) {
-    return if unicode.trim(cell).is_empty() { first_day } else { @date("end_date") }
+    return if looks_blank(cell) { first_day } else { @date("end_date") }
   }
 
   // It may be there under another heading, and to ignore it would pay the wrong people.
