@@ -135,3 +135,17 @@ test "a row or an end_date that only looks empty is empty" {
   expect read_timesheet("{shifts}\n\u{a0},,\u{200b},,").shifts.size == 2
   expect paid_for_overnight_bin("end_date", "\u{200b}") == ["Ana"]
 }
+
+test "ditto marks in a column of notes don't lose a shift" {
+  text = """
+    picker,crew,date,start,end,note
+    Ana,North,2027-03-01,07:00,12:00,wet
+    Ben,North,2027-03-01,07:00,12:00,"
+    Cai,North,2027-03-01,07:00,12:00,"
+    """
+
+  expect read_timesheet(text) fails Mistake {
+    line: 3,
+    message: "a quote mark here hides the next row inside a cell",
+  }
+}
