@@ -149,3 +149,32 @@ test "ditto marks in a column of notes don't lose a shift" {
     message: "a quote mark here hides the next row inside a cell",
   }
 }
+
+table Note | typed: Str {
+  empty    | ""
+  plain    | "wet"
+  ditto    | `"`
+  opened   | `"wet`
+  closed   | `wet"`
+  quoted   | `"wet, cold"`
+}
+
+test "whatever quote marks are typed in notes, every row is read or the file is refused" {
+  at = each(0..=5)
+  rows: List<List<Text>> = [
+    ["date", "picker", "crew", "start", "end"],
+    ["2027-03-01", "Ana", "North", "07:00", "12:00"],
+    ["2027-03-01", "Ben", "North", "07:00", "12:00"],
+    ["2027-03-01", "Cai", "North", "07:00", "12:00"],
+  ]
+
+  var text = ""
+  for row in rows {
+    var cells = copy row
+    cells.insert(at, each(Note.all).typed)
+    text.add("{cells.join(",")}\n")
+  }
+
+  sheet = read_timesheet(text) catch _ { return }
+  expect sheet.shifts.map(shift => shift.picker) == ["Ana", "Ben", "Cai"]
+}
