@@ -43,6 +43,8 @@
   timesheet's first spelling is printed.
 - A cell with nothing visible in it is blank, and a row of blank cells is skipped. Any other cell
   that's read is refused if it has a control character or a mark for the direction of text.
+- A note may have several lines, but is refused if it looks like a row that stray quote marks have
+  swallowed.
 - The two files are the whole pay run, at one rate and one set of prices. A period that they cover
   only in part is checked on that part.
 - The older calculation is run once for each checking period, at the same rate, and its answer is

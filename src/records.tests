@@ -178,3 +178,9 @@ test "whatever quote marks are typed in notes, every row is read or the file is 
   sheet = read_timesheet(text) catch _ { return }
   expect sheet.shifts.map(shift => shift.picker) == ["Ana", "Ben", "Cai"]
 }
+
+test "a real note may have several lines" {
+  note = each("sick,\n2027-03-02", "hat, gloves, bag,\nladder, clippers, water, lunch")
+  text = "picker,crew,date,start,end,note\nAna,North,2027-03-01,07:00,12:00,\"{note}\""
+  expect read_timesheet(text).shifts.size == 1
+}

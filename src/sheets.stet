@@ -52,6 +52,7 @@ pub type Sheet { reader: csv.Reader, required: [Str], zone: Zone }
 // The file may have other columns too, and in any order.
 pub fn Sheet.open(text: Str, columns: [Str]) -> Sheet {
   var reader = csv.named_reader(text, ',') catch e { fail not_csv(e) }
+  refuse_hidden_rows(reader.names, 1)
   reader.rename_columns(name => name_key(name).replace(" ", "_")) catch e { fail not_csv(e) }
   for column in columns {
     if not reader.names.has(column) {
@@ -70,6 +71,20 @@ fn not_csv(problem: csv.ParseError) -> Mistake {
   Mistake { line: problem.line, message: "{problem.kind.message()}" }
 }
 
+const cell_ends = ascii_set(",\n")
+
+// Two stray quotes, such as ditto marks, make one cell of all that's between them. A real note may
+// have several lines too, but it won't also have a row's commas and a date that stands alone.
+fn refuse_hidden_rows(cells: [Text], line: Int) {
+  for cell in cells {
+    if cell.has('\n')
+        and cell.count(",") >= cells.size - 1
+        and cell.split_in(cell_ends).any(part => Date.parse(unicode.trim(part)) is not none) {
+      fail Mistake { line, message: "a quote mark here hides the next row inside a cell" }
+    }
+  }
+}
+
 fn looks_blank(cell: Str) -> Bool {
   cell.chars.all(char => char.is_space() or unicode.is_default_ignorable(char))
 }
@@ -77,6 +92,7 @@ fn looks_blank(cell: Str) -> Bool {
 // Moves to the next row that has anything in it, or returns false if none is left.
 pub fn Sheet.next(edit self) -> Bool {
   while (@reader.next() catch e { fail not_csv(e) }) {
+    refuse_hidden_rows(@reader.row, @line())
     if not @reader.row.all(cell => looks_blank(cell)) { return true }
   }
 
