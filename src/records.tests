@@ -92,10 +92,11 @@ test "an overnight bin pays for both days, however end_date is typed" {
   expect paid_for_overnight_bin(heading, "2027-03-02") == ["Ana", "Ben"]
 }
 
-test "no heading gets an overnight bin paid as one day's" (heading: Text) {
+test "no heading gets an overnight bin paid as one day's" (other_heading: Text?) {
   var writer = csv.Writer.for_programs(',')
-  writer.write_row(["note", heading])
+  writer.write_row(["note", other_heading else "end_date"])
   paid = paid_for_overnight_bin(writer.take_text().trim_end(), ",2027-03-02") catch Mistake(_) {
+    expect other_heading is not none
     return
   }
 
