@@ -109,6 +109,9 @@ pub fn with_older(
   calendar: Calendar,
   rate: HourlyRate,
 ) -> List<Comparison> {
+  // Both calculations have to use the same guarantee.
+  proved require every now in pay { now.rate == rate }
+
   // Every period is compared once, in the same order.
   claim if succeeds { identical(result.map(compared => compared.now), pay) }
 
