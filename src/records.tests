@@ -104,7 +104,7 @@ test "no heading gets an overnight bin paid as one day's" (other_heading: Text?)
 }
 
 test "another column's date is only refused if it could be the bin's last day" {
-  expect paid_for_overnight_bin("finished", "2027-03-02") fails Mistake {
+  expect paid_for_overnight_bin(each("finished", ""), "2027-03-02") fails Mistake {
     line: 2,
     message: "if 2027-03-02 is when this ended, name its column end_date; if not, add an empty end_date column",
   }
