@@ -10,6 +10,26 @@
 - **Which breaks are paid, and at what rate?** We took the ten-minute rest breaks of the Employment
   Relations Act, and pay them at the picker's piece rate for the day, or at the guarantee if that's
   higher. Nobody has checked this against the law or the pickers' agreements.
+- **How often was the older calculation really run?** We run it once for each checking period, so
+  "Paid" changes with `--period`. Say Ana earns $52 in an hour on Monday and nothing in an hour on
+  Tuesday, at a guarantee of $24. Checked daily, she's taken to have had $76, with no shortfall. If
+  pay was really run weekly she had $52, and the $24 that's missing is never listed. The alternative
+  is a separate option for the older pay period.
+- **Is part of an overnight bin owed, if it was paid the next day?** We list it as owed. A lone
+  picker who fills half of a $52 bin on each of two days is owed $26 for the first, though she had
+  all $52 on the second. The alternative is to count that payment toward the days that earned it.
+- **When does a stretch of work end, for rest breaks?** We use the calendar day, gaps included. So
+  22:30 to 01:30 earns no break, nightly shifts from 22:00 to 06:00 earn six a day, and two half
+  hours at 06:00 and 20:00 earn four. The alternative is to run past midnight and start again after
+  a long gap, whose length you'd have to choose.
+- **Should pickers and crews be checked against a list?** We go by the names as typed. A misspelled
+  picker (even by a letter from another alphabet that looks the same) is a second person, who can be
+  in another crew at the same time. Two people with one name share a payslip. A picker in a
+  misspelled crew gets only the guarantee. Tickets 7 and 007 are two bins. None of these is reported.
+- **How long may a bin stay open?** We set no limit, so an end_date of the 11th for the 1st shares it
+  over eleven days, if its crew worked on it on both.
+- **How is a bin paid that's open between two pay runs?** We refuse it unless the timesheet has both
+  its first day and its last, so those days have to be in the same run.
 
 ## Rules that must always hold
 1. The shares of a bin add up to its price, to the cent.

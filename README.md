@@ -66,8 +66,8 @@ handed to the reports. They're about runs that finish, and don't rule out a cras
 **Days and breaks**
 - Each minute of a shift, and each cent of a share, reaches that picker's day for that date, once.
   Between them, the pickers get exactly the price of all the bins.
-- A day has the rest breaks that are due from its earliest start to its latest finish. They get the
-  fewest cents that meet both that day's piece rate and the guarantee.
+- A calendar day has the rest breaks that are due from its earliest start to its latest finish. They
+  get the fewest cents that meet both that day's piece rate and the guarantee.
 
 **The guarantee**
 - Every shift is in one checking period. In each, a picker's pay meets the guarantee for all their
@@ -78,15 +78,16 @@ handed to the reports. They're about runs that finish, and don't rule out a cras
 **Shortfalls**
 - Each picker's period is compared once, with the older module's answer for that picker. The module
   is given the same rate, and just that period's shifts and bins. Copying each one's fields for
-  Python is only tested.
+  Python is only tested. Nothing checks that its answer is what the orchard really paid.
 - Paying a period's shortfall brings it to at least the guarantee, and an overpaid period takes
   nothing off the total that's owed.
 - A period's "Below guarantee" is the fewest cents that bring what was paid up to the guarantee, and
   is never more than its shortfall.
 
 ## What's only tested
-Besides those jobs: reading the files and options, refusing a ticket that's listed twice, the older
-module itself, and the reports, including the order of their rows and what goes into each total.
+Besides those jobs: reading the options and every row of the files, refusing a ticket that's listed
+twice, the older module itself and turning its cents into dollars, and the reports, including the
+order of their rows and what goes into each total.
 
 All four reports are checked against a minute-by-minute model. Its generated records have up to six
 pickers, three crews and sixteen days of work, with days off between them. They cross the ends of
