@@ -5,6 +5,7 @@ import ./model { clock, dollars }
 import ./money { HourlyRate, Price }
 import ./older { CrewTime, FullBin, Older, Paid }
 import ./orchards { Plan }
+import ./samples { march }
 
 const shifts = """
   picker,crew,date,start,end
@@ -120,6 +121,93 @@ test "a picker who was paid in full has no shortfall" with scenarios {
     write_file("shifts", "picker,crew,date,start,end\nAna,North,2027-03-01,07:00,08:00")
     write_file("bins", "bin,grade,crew,date,start,end")
     expect_report("shortfalls shifts bins --rate 24", "No shortfalls.")
+  })
+}
+
+// Replaces both files with these rows.
+fn write_records(shift_rows: [Text], bin_rows: [Text]) {
+  write_file("shifts", "picker,crew,date,start,end\n{shift_rows.join("\n")}")
+  write_file("bins", "bin,grade,crew,date,start,end,end_date\n{bin_rows.join("\n")}")
+}
+
+// Ana works for an hour on each of these days of March, and fills one $52 bin on `bin_day`.
+fn write_hours(days: [Int], bin_day: Int) {
+  write_records(days.map(day => "Ana,N,{march(day)},7:00,8:00"), [
+    "1,premium,N,{march(bin_day)},7:00,8:00,",
+  ])
+}
+
+test "a top-up that a weekly run never paid is owed" with scenarios {
+  report = """
+    Picker    Period      Paid    Due   Owed  Below guarantee
+    Ana       2027-03-02  0.00  24.00  24.00            24.00
+    Ana       total                    24.00            24.00
+    Everyone  total                    24.00            24.00
+    """
+
+  with_tool(() => {
+    write_hours([1, 2], bin_day: 1)
+    expect_report("shortfalls shifts bins --rate 24", report)
+  })
+}
+
+test "a run's top-up goes to its earliest poor days" with scenarios {
+  report = """
+    Picker    Period       Paid    Due   Owed  Below guarantee
+    Ana       2027-03-01  20.00  24.00   4.00             4.00
+    Ana       2027-03-03   0.00  24.00  24.00            24.00
+    Ana       total                     28.00            28.00
+    Everyone  total                     28.00            28.00
+    """
+
+  with_tool(() => {
+    write_hours([1, 2, 3, 8], bin_day: 2)
+    expect_report("shortfalls shifts bins --rate 24", report)
+  })
+}
+
+test "a run's odd cents go to the last day that was worked" with scenarios {
+  report = """
+    Picker    Period        Paid     Due  Owed  Below guarantee
+    Ana       2027-03-01  107.99  108.34  0.35             0.00
+    Ana       2027-03-02  107.99  108.34  0.35             0.00
+    Ana       2027-03-03  107.99  108.34  0.35             0.00
+    Ana       2027-03-04  107.99  108.34  0.35             0.00
+    Ana       2027-03-05  107.99  108.34  0.35             0.00
+    Ana       2027-03-06  108.00  108.34  0.34             0.00
+    Ana       total                       2.09             0.00
+    Everyone  total                       2.09             0.00
+    """
+
+  with_tool(() => {
+    days = [1, 2, 3, 4, 5, 6]
+    write_records(
+      days.map(day => "Ana,N,{march(day)},7:00,11:00"),
+      days.map(day => "{day}0,premium,N,{march(day)},7:00,9:00,")
+        + days.map(day => "{day}1,premium,N,{march(day)},9:00,11:00,"),
+    )
+    expect_report("shortfalls shifts bins --rate 23.95", report)
+
+    // The odd cent was paid for a break, so it isn't shown as a top-up.
+    expect run_command("compare shifts bins --rate 23.95").stdout
+      .contains("Ana     older   624.00   23.95    0.00  647.95")
+  })
+}
+
+test "a fortnight was paid the sum of its weekly runs" with scenarios {
+  report = """
+    Picker           Bins  Breaks  Top-up  Total
+    Ana     older   52.00    0.00   24.00  76.00
+            new     52.00    0.00   20.00  72.00
+            change   0.00    0.00   -4.00  -4.00
+    """
+
+  with_tool(() => {
+    write_hours([1, 2, 8], bin_day: 1)
+    expect_report(
+      "compare shifts bins --rate 24 --period fortnight --period-start 2027-03-01",
+      report,
+    )
   })
 }
 
