@@ -293,7 +293,12 @@ fn expected_shares(orchard: model.Orchard) -> Text {
 }
 
 // The model's three reports of pay, without their layout.
-fn expected_reports(orchard: model.Orchard, period: Str, periods: [List<Int>]) -> [Text; 3] {
+fn expected_reports(
+  orchard: model.Orchard,
+  period: Str,
+  periods: [List<Int>],
+  runs: [List<Int>],
+) -> [Text; 3] {
   shares = orchard.bins.flat_map(bin => orchard.shares(bin))
   var payslips = "", compare = "Picker Bins Breaks Top-up Total ", shortfalls = ""
   var all_owed = 0, all_below = 0
@@ -303,8 +308,9 @@ fn expected_reports(orchard: model.Orchard, period: Str, periods: [List<Int>]) -
 
     payslips.add("Payslip for {picker.name} Guaranteed ${dollars(orchard.rate)} an hour, ")
     payslips.add("checked each {period} Date Worked Rest Bins Breaks Top-up Total ")
-    var now = [0; 3], before = [0; 3], owed = 0, below = 0
-    for days in periods {
+    paid_by_period = orchard.paid(picker, periods, runs)
+    var now = [0; 3], owed = 0, below = 0
+    for at, days in periods {
       slip = orchard.slip(shares, picker, days)
       if slip.worked == 0 { continue }
 
@@ -320,12 +326,9 @@ fn expected_reports(orchard: model.Orchard, period: Str, periods: [List<Int>]) -
       (first, last) = (orchard.date(days[0]), orchard.date(days[days.size - 1]))
       title = if period == "day" { "{first}" } else { "{first} to {last}" }
       payslips.add("{title} {times(slip)} {amounts(slip.pay)} ")
-      for part in 0..3 {
-        now[part] += slip.pay[part]
-        before[part] += slip.older[part]
-      }
+      for part in 0..3 { now[part] += slip.pay[part] }
 
-      (paid, due) = (slip.older.sum(), slip.pay.sum())
+      (paid, due) = (paid_by_period[at], slip.pay.sum())
       if paid < due {
         row = [paid, due, due - paid, max(slip.guaranteed - paid, 0)]
         shortfalls.add("{picker.name} {title} {row.map(cents => dollars(cents)).join(" ")} ")
@@ -335,6 +338,8 @@ fn expected_reports(orchard: model.Orchard, period: Str, periods: [List<Int>]) -
     }
 
     payslips.add("Gross pay {times(whole)} {amounts(now)} ")
+    run_pay = runs.map(run => orchard.older_run(picker, run))
+    before = [0, 1, 2].map(part => run_pay.sum(pay => pay[part]))
     change = [0, 1, 2].map(part => now[part] - before[part])
     compare.add(
       "{picker.name} older {amounts(before)} new {amounts(now)} change {amounts(change)} "
@@ -372,7 +377,12 @@ fn expect_as_modeled(orchard: model.Orchard, length: Length, start: Int?) {
     :fortnight => 14
   }
 
-  expected = expected_reports(orchard, length.name, orchard.periods(days, first_day))
+  expected = expected_reports(
+    orchard,
+    length.name,
+    orchard.periods(days, first_day),
+    orchard.periods(7, first_day),
+  )
   with_tool(() => {
     write_file("shifts", orchard.shifts_file())
     write_file("bins", orchard.bins_file())
@@ -398,4 +408,24 @@ test "they match it across a fortnight's end and a change of the clocks" with sc
   }
 
   expect_as_modeled(orchard, each(Length.all), none)
+}
+
+test "what was paid doesn't depend on how often it's checked" (plan: Plan, start: i8)
+    with scenarios {
+  set_time_limit(120s)
+  orchard = plan.orchard()
+  terms = "--rate {dollars(orchard.rate)} --period-start {orchard.date(start)}"
+  with_tool(() => {
+    write_file("shifts", orchard.shifts_file())
+    write_file("bins", orchard.bins_file())
+    older_rows = Length.all.map(length => {
+      result = run_command("compare shifts bins {terms} --period {length.name}")
+      expect result.exit_code == 0
+      result.stdout.lines()
+        .filter(row => row.contains("older"))
+        .map(row => row.words().list().join(" "))
+    })
+
+    expect older_rows.all(rows => rows == older_rows[0])
+  })
 }

@@ -32,8 +32,8 @@ pub data Orchard { season: Season, sunday: Int, shifts: List<Shift>, bins: List<
 
 pub data Share { picker: Picker, day: Int, minutes: Int, cents: Int = 0 }
 
-// `pay` and `older` are bins, breaks and top-up.
-pub data Slip { worked: Int, rest: Int, pay: [Int; 3], older: [Int; 3], guaranteed: Int }
+// `pay` is bins, breaks and top-up.
+pub data Slip { worked: Int, rest: Int, pay: [Int; 3], guaranteed: Int }
 
 // The hour from 2:00 comes twice on April's first Sunday, and is skipped on September's last.
 pub fn Orchard.times_shown(self, minute: Int) -> Int {
@@ -106,8 +106,50 @@ pub fn Orchard.shares(self, bin: Bin) -> List<Share> {
 }
 
 fn Orchard.older_share(self, bin: Bin, picker: Picker, day: Int) -> Int {
+  if (bin.end - 1) / 1440 != day { return 0 }
+
   crew = Set.of(@shifts_on(day).filter(shift => shift.crew == bin.crew).map(shift => shift.picker))
-  if (bin.end - 1) / 1440 == day and crew.has(picker) { bin.grade.cents / crew.size } else { 0 }
+  if crew.has(picker) { bin.grade.cents / crew.size } else { 0 }
+}
+
+fn Orchard.worked_on(self, picker: Picker, day: Int) -> Int {
+  own = @shifts_on(day).filter(shift => shift.picker == picker)
+  own.sum(shift => @minutes_between(shift.start, shift.end))
+}
+
+// The bins, breaks and top-up that one run of the older calculation pays for these days.
+pub fn Orchard.older_run(self, picker: Picker, days: [Int]) -> [Int; 3] {
+  minutes = days.map(day => @worked_on(picker, day))
+  bins = days.sum(day => @bins.sum(bin => @older_share(bin, picker, day)))
+  breaks = @rate * minutes.sum(worked => worked / 240 * 10) / 60
+  [bins, breaks, max(@rate * minutes.sum() / 60 - bins - breaks, 0)]
+}
+
+// What the picker was paid for each of `periods`, if the older calculation was run for each of
+// `runs`.
+pub fn Orchard.paid(self, picker: Picker, periods: [List<Int>], runs: [List<Int>]) -> List<Int> {
+  var paid = List.filled(periods.size, 0)
+  for run in runs {
+    var rest = @older_run(picker, run).sum(), top_ups = List<(Int, Int)>()
+    for at, period in periods {
+      days = period.filter(day => run.has(day))
+      if days.all(day => @worked_on(picker, day) == 0) { continue }
+
+      own = @older_run(picker, days)
+      paid[at] += own[0] + own[1]
+      rest -= own[0] + own[1]
+      top_ups.push((at, own[2]))
+    }
+
+    for (at, top_up) in top_ups {
+      paid[at] += min(rest, top_up)
+      rest -= min(rest, top_up)
+    }
+
+    if top_ups.last() is some((at, _)) { paid[at] += rest }
+  }
+
+  paid
 }
 
 // The shortest day that earns each rest break.
@@ -115,7 +157,7 @@ const break_thresholds = [120, 361, 600, 841, 1080, 1321]
 
 // `shares` are those of all the bins.
 pub fn Orchard.slip(self, shares: [Share], picker: Picker, days: [Int]) -> Slip {
-  var worked = 0, rest = 0, bins = 0, breaks = 0, older_bins = 0, older_rest = 0
+  var worked = 0, rest = 0, bins = 0, breaks = 0
   for day in days {
     own = @shifts_on(day).filter(shift => shift.picker == picker)
     first = own.map(shift => shift.start).min() else continue
@@ -130,19 +172,10 @@ pub fn Orchard.slip(self, shares: [Share], picker: Picker, days: [Int]) -> Slip 
     rest += day_rest
     bins += day_bins
     breaks += max((day_bins * day_rest + day_worked - 1) / day_worked, (@rate * day_rest + 59) / 60)
-    older_bins += @bins.sum(bin => @older_share(bin, picker, day))
-    older_rest += day_worked / 240 * 10
   }
 
   guaranteed = (@rate * (worked + rest) + 59) / 60
-  older_breaks = @rate * older_rest / 60
-  Slip {
-    worked,
-    rest,
-    guaranteed,
-    pay: [bins, breaks, max(guaranteed - bins - breaks, 0)],
-    older: [older_bins, older_breaks, max(@rate * worked / 60 - older_bins - older_breaks, 0)],
-  }
+  Slip { worked, rest, guaranteed, pay: [bins, breaks, max(guaranteed - bins - breaks, 0)] }
 }
 
 pub fn dollars(cents: Int) -> Text {
