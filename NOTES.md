@@ -10,11 +10,6 @@
 - **Which breaks are paid, and at what rate?** We took the ten-minute rest breaks of the Employment
   Relations Act, and pay them at the picker's piece rate for the day, or at the guarantee if that's
   higher. Nobody has checked this against the law or the pickers' agreements.
-- **How often was the older calculation really run?** We run it once for each checking period, so
-  "Paid" changes with `--period`. Say Ana earns $52 in an hour on Monday and nothing in an hour on
-  Tuesday, at a guarantee of $24. Checked daily, she's taken to have had $76, with no shortfall. If
-  pay was really run weekly she had $52, and the $24 that's missing is never listed. The alternative
-  is a separate option for the older pay period.
 - **Is part of an overnight bin owed, if it was paid the next day?** We list it as owed. A lone
   picker who fills half of a $52 bin on each of two days is owed $26 for the first, though she had
   all $52 on the second. The alternative is to count that payment toward the days that earned it.
@@ -39,6 +34,8 @@
 5. I never get less than the hourly guarantee in any checking period.
 6. A good period never offsets a poor one, in my top-ups or in my past shortfalls.
 7. A bin's price is the one that the older module gives its grade.
+8. What I'm taken to have been paid, over all my periods, is exactly what the older runs paid me,
+   however often the guarantee is checked.
 
 ## Other rules
 - A day's length, for rest breaks, runs from the picker's first start to their last finish. It earns
@@ -67,8 +64,12 @@
   swallowed.
 - The two files are the whole pay run, at one rate and one set of prices. A period that they cover
   only in part is checked on that part.
-- The older calculation is run once for each checking period, at the same rate, and its answer is
-  taken to be what was paid.
+- The older calculation is run once for each `--older-period`, at the same rate, and its answers are
+  taken to be what was paid. A checking period that holds whole runs was paid their sum.
+- A run that holds several checking periods is divided among them, for each picker. Each gets the
+  bins and breaks that a run of its own would have paid. The rest goes to them in date order, each
+  taking no more than the top-up of a run of its own. The last one worked in takes any cents left.
+  If a run paid less than those bins and breaks, that's a failure of the older module.
 - A shortfall is a period's whole pay under the new rules, less its whole pay under the older ones.
   "Below guarantee" is the part of it that's needed just to reach the guarantee. `compare` shows
   net changes, which aren't what's owed.

@@ -30,6 +30,12 @@ The first begins:
 default), `week` or `fortnight`. Weeks start on Monday, unless `--period-start DATE` gives the first
 day of any one period. A fortnight needs that option.
 
+`compare` and `shortfalls` also take `--older-period`, which is how often the older calculation was
+run: `day`, `week` (the default) or `fortnight`. Its runs start where checking periods of that length
+would, so `--period-start` moves them too. Give it the files for whole runs, since one that they
+cover only in part is worked out from that part. NOTES.md says how a run is divided among shorter
+checking periods.
+
 The first file has a row for each unbroken stretch of work in one crew. Pickers clock off for meals
 and rest breaks, and the command adds the paid breaks that they're due.
 
@@ -76,9 +82,17 @@ handed to the reports. They're about runs that finish, and don't rule out a cras
   period can't offset a poor one.
 
 **Shortfalls**
-- Each picker's period is compared once, with the older module's answer for that picker. The module
-  is given the same rate, and just that period's shifts and bins. Copying each one's fields for
-  Python is only tested. Nothing checks that its answer is what the orchard really paid.
+- A picker has one payment for each older run that they worked in, which is the older module's answer
+  for them. The module is given the same rate, and just that run's shifts and bins. Copying each
+  one's fields for Python is only tested. Nothing checks that its answer is what the orchard really
+  paid.
+- Each picker's period is compared once. Over all their periods, they're taken to have been paid
+  exactly what the runs paid them, whatever the checking period. A period that holds whole runs was
+  paid their sum.
+- When a run is divided, each period gets its own bins and breaks, and none gets any of the rest
+  until those before it have had their own top-ups. Only the last can get more than its own. That
+  the division is given the right periods, in date order, and that each part then reaches its own
+  period, is only tested.
 - Paying a period's shortfall brings it to at least the guarantee, and an overpaid period takes
   nothing off the total that's owed.
 - A period's "Below guarantee" is the fewest cents that bring what was paid up to the guarantee, and
@@ -96,4 +110,5 @@ shifts and 180,000 bins is checked to add up, and takes each command a few secon
 
 ## What's checked as it runs
 Python's amounts are checked on every call to be whole cents and not negative, and each of its pay
-runs to have an answer for every picker.
+runs to have an answer for every picker. A run that's divided is checked to have paid at least its
+periods' bins and breaks.

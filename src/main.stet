@@ -7,6 +7,7 @@ import time { Date }
 import ./bins { SharedBin }
 import ./comparisons { Comparison }
 import ./money { HourlyRate }
+import ./past_pay { Runs }
 import ./periods { Calendar, Length }
 import ./records
 import ./reports
@@ -19,9 +20,10 @@ import ./top_ups { PeriodPay }
 type Command =
   | payslips(shifts: cli.File, bins: cli.File, Terms)  // print each picker's payslip
   // compare with the older calculation
-  | compare(shifts: cli.File, bins: cli.File, Terms)
-  | shortfalls(shifts: cli.File, bins: cli.File, Terms)  // list the periods that were underpaid
-  | shares(shifts: cli.File, bins: cli.File)             // show how each bin is shared
+  | compare(shifts: cli.File, bins: cli.File, PastTerms)
+  // list the periods that were underpaid
+  | shortfalls(shifts: cli.File, bins: cli.File, PastTerms)
+  | shares(shifts: cli.File, bins: cli.File)  // show how each bin is shared
 
 data Terms {
   rate: HourlyRate,       // the guaranteed dollars an hour
@@ -29,11 +31,20 @@ data Terms {
   period_start: Date?,    // the first day of any one period (weeks otherwise start on Monday)
 } where period != :fortnight or period_start is not none, "a fortnight needs --period-start"
 
+data PastTerms {
+  terms: Terms,
+  older_period: Length = :week,  // how often the older calculation was run
+}
+  where older_period != :fortnight or terms.period_start is not none,
+    "a fortnight needs --period-start"
+
 Command is cli.Cli
 
 Terms is cli.Cli {
   rate as "--rate DOLLARS", period as "--period", period_start as "--period-start DATE"
 }
+
+PastTerms is cli.Cli { older_period as "--older-period" }
 
 const a_monday = Date { year: 2024, month: 1, day: 1 }
 
@@ -82,8 +93,32 @@ fn Records.pay(self, terms: Terms) -> List<PeriodPay> {
   top_ups.from_records(@sheet, @bins, terms.calendar(), terms.rate)
 }
 
-fn Records.compared(self, terms: Terms) -> List<Comparison> {
-  comparisons.with_older(@pay(terms), @sheet, @bins, terms.calendar(), terms.rate) catch e {
+fn Records.older_runs(self, past: PastTerms) -> Runs {
+  // They have the user's rate and length, and start where checking periods of that length would.
+  claim if succeeds {
+    result.rate == past.terms.rate
+      and result.calendar.length == past.older_period
+      and result.calendar.start == past.terms.calendar().start
+  }
+
+  calendar = Calendar { ..past.terms.calendar(), length: past.older_period }
+  Runs.new(@sheet, @bins, calendar, past.terms.rate) catch e {
+    fail Failure.older_failed(e.message)
+  }
+}
+
+fn Records.compared(self, past: PastTerms) -> List<Comparison> {
+  // Whatever the checking period, a picker is taken to have had just what the older runs paid them.
+  claim if succeeds {
+    any Records.older_runs(_, asked) returned runs {
+      asked == past and every picker: Text {
+        comparisons.cents_paid(picker, result) == past_pay.cents_for(picker, runs.payments)
+      }
+    }
+  }
+
+  runs = @older_runs(past)
+  comparisons.with_older(@pay(past.terms), runs, @sheet, @bins, past.terms.calendar()) catch e {
     fail Failure.older_failed(e.message)
   }
 }
@@ -92,10 +127,12 @@ fn run(command: Command) {
   report = match command {
     :payslips(shifts, bins_file, terms) =>
       reports.payslips(read_records(shifts, bins_file).pay(terms), terms.period)
-    :compare(shifts, bins_file, terms) =>
-      reports.comparison(read_records(shifts, bins_file).compared(terms))
-    :shortfalls(shifts, bins_file, terms) =>
-      reports.shortfalls(read_records(shifts, bins_file).compared(terms))
+    :compare(shifts, bins_file, past) => {
+      season = read_records(shifts, bins_file)
+      reports.comparison(season.pay(past.terms), season.older_runs(past))
+    }
+    :shortfalls(shifts, bins_file, past) =>
+      reports.shortfalls(read_records(shifts, bins_file).compared(past))
     :shares(shifts, bins_file) => reports.shares(read_records(shifts, bins_file).bins)
   }
 

@@ -112,7 +112,7 @@ test "shortfalls are listed by period, and an overpayment offsets nothing" with 
       "{shifts}\nAna,North,2027-03-03,07:00,07:05\nBen,North,2027-03-03,07:00,08:00",
     )
     write_file("bins", "{bin_tickets}\n4,premium,North,2027-03-03,07:05,08:00")
-    expect_report("shortfalls shifts bins --rate 24", report)
+    expect_report("shortfalls shifts bins --rate 24 --older-period day", report)
   })
 }
 
@@ -148,6 +148,7 @@ test "a top-up that a weekly run never paid is owed" with scenarios {
   with_tool(() => {
     write_hours([1, 2], bin_day: 1)
     expect_report("shortfalls shifts bins --rate 24", report)
+    expect_report("shortfalls shifts bins --rate 24 --older-period day", "No shortfalls.")
   })
 }
 
@@ -227,6 +228,15 @@ test "terms that are missing or make no sense are refused" with scenarios {
   })
 }
 
+test "a fortnight of either kind needs a day to start on" with scenarios {
+  command = "{each("compare", "shortfalls")} shifts bins --rate 24"
+  with_tool(() => {
+    result = run_command("{command} {each("--period", "--older-period")} fortnight")
+    expect result is CommandResult { exit_code: 2, stdout: "", .. }
+    expect result.stderr.contains("a fortnight needs --period-start")
+  })
+}
+
 test "a wrong record or a missing file is named, and nothing is printed" with scenarios {
   with_tool(() => {
     expect_failure("shares shifts none", 2, "none: no such file or folder")
@@ -260,7 +270,7 @@ test "a fault in the older module stops the run" with scenarios, Older = BrokenM
     expect_failure(
       "compare shifts no-bins --rate 24",
       4,
-      "the older calculation failed: it has no pay for Ana in 2027-03-01",
+      "the older calculation failed: it has no pay for Ana in 2027-03-01 to 2027-03-07",
     )
   })
 }
@@ -363,39 +373,37 @@ fn expect_words(arguments: Str, report: Str) {
   expect result.stdout.words().list().join(" ") == report.trim()
 }
 
+table days_in(length: Length) -> Int {
+  :day       => 1
+  :week      => 7
+  :fortnight => 14
+}
+
 // With no `start`, periods begin on the Monday after the season's Sunday.
-fn expect_as_modeled(orchard: model.Orchard, length: Length, start: Int?) {
+fn expect_as_modeled(orchard: model.Orchard, length: Length, older: Length, start: Int?) {
   first_day = start else (orchard.sunday + 1)
   var terms = "--rate {dollars(orchard.rate)} --period {length.name}"
-  if start is not none or length == :fortnight {
+  if start is not none or length == :fortnight or older == :fortnight {
     terms.add(" --period-start {orchard.date(first_day)}")
   }
 
-  days = match length {
-    :day => 1
-    :week => 7
-    :fortnight => 14
-  }
-
-  expected = expected_reports(
-    orchard,
-    length.name,
-    orchard.periods(days, first_day),
-    orchard.periods(7, first_day),
-  )
+  periods = orchard.periods(days_in(length), first_day)
+  runs = orchard.periods(days_in(older), first_day)
+  expected = expected_reports(orchard, length.name, periods, runs)
   with_tool(() => {
     write_file("shifts", orchard.shifts_file())
     write_file("bins", orchard.bins_file())
     expect_words("shares shifts bins", expected_shares(orchard))
-    for at, command in ["payslips", "compare", "shortfalls"] {
-      expect_words("{command} shifts bins {terms}", expected[at])
-    }
+    expect_words("payslips shifts bins {terms}", expected[0])
+    expect_words("compare shifts bins {terms} --older-period {older.name}", expected[1])
+    expect_words("shortfalls shifts bins {terms} --older-period {older.name}", expected[2])
   })
 }
 
-test "the reports match a plain model" (plan: Plan, length: Length, start: i8?) with scenarios {
+test "the reports match a plain model" (plan: Plan, length: Length, older: Length, start: i8?)
+    with scenarios {
   set_time_limit(120s)
-  expect_as_modeled(plan.orchard(), length, start.map(day => Int(day)))
+  expect_as_modeled(plan.orchard(), length, older, start.map(day => Int(day)))
 }
 
 test "they match it across a fortnight's end and a change of the clocks" with scenarios {
@@ -407,7 +415,7 @@ test "they match it across a fortnight's end and a change of the clocks" with sc
     expect orchard.bins.any(bin => bin.start < minute < bin.end and orchard.shares(bin).size > 1)
   }
 
-  expect_as_modeled(orchard, each(Length.all), none)
+  expect_as_modeled(orchard, each(Length.all), each(Length.all), none)
 }
 
 test "what was paid doesn't depend on how often it's checked" (plan: Plan, start: i8)

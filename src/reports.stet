@@ -2,6 +2,7 @@
 import unicode { Align }
 import ./bins { SharedBin }
 import ./comparisons { Comparison }
+import ./past_pay { Runs }
 import ./periods { Length }
 import ./top_ups { Pay, PeriodPay }
 import ./workdays { Workday }
@@ -69,19 +70,20 @@ fn pay_cells(pay: Pay) -> List<Text> {
   ["{pay.bins}", "{pay.breaks}", "{pay.top_up}", "{pay.total()}"]
 }
 
-// `compared` has each picker's periods together.
-pub fn comparison(compared: [Comparison]) -> Text {
+// `pay` has each picker's periods together.
+pub fn comparison(pay: [PeriodPay], runs: Runs) -> Text {
   var rows: List<List<Text>> = [["Picker", "", "Bins", "Breaks", "Top-up", "Total"]]
-  for own in compared.chunks_by(period => period.now.picker[..]) {
-    before = Pay.sum(own.map(period => period.paid))
-    now = Pay.sum(own.map(period => period.now.due()))
+  payments = runs.payments.group_by(payment => payment.picker)
+  for own in pay.chunks_by(period => period.picker[..]) {
+    before = Pay.sum(payments[own[0].picker].map(payment => payment.pay))
+    now = Pay.sum(own.map(period => period.due()))
     change = Pay {
       bins: now.bins - before.bins,
       breaks: now.breaks - before.breaks,
       top_up: now.top_up - before.top_up,
     }
 
-    rows.push([own[0].now.picker, "older"] + pay_cells(before))
+    rows.push([own[0].picker, "older"] + pay_cells(before))
     rows.push(["", "new"] + pay_cells(now))
     rows.push(["", "change"] + pay_cells(change))
   }
@@ -99,8 +101,7 @@ pub fn shortfalls(compared: [Comparison]) -> Text {
     for period in own {
       now = period.now
       rows.push(
-        [now.picker, "{now.period}", "{period.paid.total()}", "{now.due().total()}"]
-          + owed_cells([period])
+        [now.picker, "{now.period}", "{period.paid}", "{now.due().total()}"] + owed_cells([period])
       )
     }
 

@@ -30,6 +30,9 @@ expect_exit 0 "$PROGRAM" compare shifts.csv bins.csv --rate 23.95
 expect_text out 'Ana     older   185.65    7.98  105.74  299.37'
 
 expect_exit 0 "$PROGRAM" shortfalls shifts.csv bins.csv --rate 23.95
+expect_text out 'Everyone  total                       159.71            99.82'
+
+expect_exit 0 "$PROGRAM" shortfalls shifts.csv bins.csv --rate 23.95 --older-period day
 expect_text out 'Everyone  total                       79.88            19.99'
 
 if [ -e /dev/full ]; then
