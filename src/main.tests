@@ -212,6 +212,64 @@ test "a fortnight was paid the sum of its weekly runs" with scenarios {
   })
 }
 
+test "breaks go by stretch of work, across midnight and short gaps" with scenarios {
+  report = """
+    Payslip for Ana
+    Guaranteed $24.00 an hour, checked each day
+    Date        Worked  Rest   Bins  Breaks  Top-up  Total
+    2027-03-01    1:30  0:00   0.00    0.00   36.00  36.00
+    2027-03-02    1:30  0:10  52.00    5.78    0.00  57.78
+    Gross pay     3:00  0:10  52.00    5.78   36.00  93.78
+
+    Payslip for Ben
+    Guaranteed $24.00 an hour, checked each day
+    Date        Worked  Rest  Bins  Breaks  Top-up  Total
+    2027-03-01    1:00  0:00  0.00    0.00   24.00  24.00
+    Gross pay     1:00  0:00  0.00    0.00   24.00  24.00
+
+    Payslip for Cai
+    Guaranteed $24.00 an hour, checked each day
+    Date        Worked  Rest  Bins  Breaks  Top-up  Total
+    2027-03-01    1:31  0:10  0.00    4.00   36.40  40.40
+    Gross pay     1:31  0:10  0.00    4.00   36.40  40.40
+
+    Payslip for Dee
+    Guaranteed $24.00 an hour, checked each day
+    Date        Worked  Rest  Bins  Breaks  Top-up  Total
+    2027-03-01    1:30  0:00  0.00    0.00   36.00  36.00
+    Gross pay     1:30  0:00  0.00    0.00   36.00  36.00
+
+    Payslip for Eru
+    Guaranteed $24.00 an hour, checked each day
+    Date        Worked  Rest  Bins  Breaks  Top-up   Total
+    2027-03-01    2:00  0:10  0.00    4.00   48.00   52.00
+    2027-03-02    8:00  0:20  0.00    8.00  192.00  200.00
+    2027-03-03    6:00  0:10  0.00    4.00  144.00  148.00
+    Gross pay    16:00  0:40  0.00   16.00  384.00  400.00
+    """
+
+  with_tool(() => {
+    write_records(
+      [
+        "Ana,N,2027-03-01,22:30,24:00",
+        "Ana,N,2027-03-02,0:00,1:30",
+        "Ben,S,2027-03-01,6:00,6:30",
+        "Ben,S,2027-03-01,20:00,20:30",
+        "Cai,S,2027-03-01,7:00,8:00",
+        "Cai,S,2027-03-01,9:59,10:30",
+        "Dee,S,2027-03-01,7:00,8:00",
+        "Dee,S,2027-03-01,10:00,10:30",
+        "Eru,S,2027-03-01,22:00,24:00",
+        "Eru,S,2027-03-02,0:00,6:00",
+        "Eru,S,2027-03-02,22:00,24:00",
+        "Eru,S,2027-03-03,0:00,6:00",
+      ],
+      ["1,premium,N,2027-03-02,0:00,1:30,"],
+    )
+    expect_report("payslips shifts bins --rate 24", report)
+  })
+}
+
 test "terms that are missing or make no sense are refused" with scenarios {
   terms = each(
     "",
