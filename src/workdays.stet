@@ -3,33 +3,11 @@ part proofs/workdays
 
 import time { Date }
 import ./bins { Share, SharedBin }
+import ./breaks
 import ./money { Earnings, HourlyRate, Money }
 import ./proofs/sums
 import ./spans { Minutes }
 import ./timesheet { Shift, Timesheet }
-
-const minutes_per_break = 10
-const eight_hours = 480
-
-// The Employment Relations Act's table of rest breaks, which starts again after each eight hours.
-table breaks_within_eight_hours(minutes: Int) -> Int {
-  0..=119   => 0
-  120..=360 => 1
-  else      => 2
-}
-
-// A break falls due at two hours, and another after six. Each comes again every eight hours.
-spec fn rest_due(day_length: Int) -> Int {
-  10 * ((day_length + 480 - 120) / 480 + (day_length + 480 - 361) / 480)
-}
-
-// A day's length runs from the first start to the last finish.
-fn break_minutes_for(day_length: Minutes) -> Minutes {
-  claim result == rest_due(day_length)
-
-  breaks = 2 * (day_length / eight_hours) + breaks_within_eight_hours(day_length % eight_hours)
-  breaks * minutes_per_break
-}
 
 // Pickers clock off for their breaks, so `worked` doesn't include `break_minutes`.
 pub type Workday {
@@ -77,7 +55,7 @@ pub spec fn Workday.is_made_of(self, shifts: [Shift], rate: HourlyRate) -> Bool 
   start = shifts.map(shift => Int(shift.span.start)).min() else return false
   end = shifts.map(shift => Int(shift.span.end)).max() else return false
   @worked == timesheet.minutes_in(shifts)
-    and @break_minutes == rest_due(end - start)
+    and @break_minutes == breaks.rest_due(end - start)
     and pays_for_breaks(@break_pay.units, self, rate)
     and not pays_for_breaks(@break_pay.units - 1, self, rate)
 }
@@ -94,7 +72,7 @@ fn from_shifts(shifts: [Shift], bin_pay: Earnings, rate: HourlyRate) -> Workday 
   first = shifts[0]
   day_length = shifts[shifts.size - 1].span.end - first.span.start
   worked = shifts.sum(shift => Int(shift.span.minutes()))
-  Workday.new(first.picker, first.date, worked, break_minutes_for(day_length), bin_pay, rate)
+  Workday.new(first.picker, first.date, worked, breaks.break_minutes_for(day_length), bin_pay, rate)
 }
 
 // A picker, and a date.

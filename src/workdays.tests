@@ -1,18 +1,5 @@
 import ./samples { bin, march, shift }
 
-test break_minutes_for {
-  119  => 0
-  120  => 10
-  360  => 10
-  361  => 20
-  480  => 20
-  599  => 20
-  600  => 30
-  840  => 30
-  841  => 40
-  1080 => 50
-}
-
 test "breaks are paid at the piece rate, or at the guarantee if that's higher" {
   expect Workday.new("Ana", march(1), 400, 20, 300.00, 24.00).break_pay == 15.00
   expect Workday.new("Ana", march(1), 400, 20, 300.01, 24.00).break_pay == 15.01
