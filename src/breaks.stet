@@ -1,5 +1,6 @@
 // The paid rest breaks that work earns.
 import ./spans { Minutes }
+import ./timesheet { Shift }
 
 const minutes_per_break = 10
 const eight_hours = 480
@@ -22,4 +23,29 @@ pub fn break_minutes_for(day_length: Minutes) -> Minutes {
 
   breaks = 2 * (day_length / eight_hours) + breaks_within_eight_hours(day_length % eight_hours)
   breaks * minutes_per_break
+}
+
+// The shift at `at` is in the same stretch of work as the one before it. Here and below, `shifts`
+// are in order of picker and then of time.
+spec fn joins_stretch(shifts: [Shift], at: Int) -> Bool {
+  0 < at < shifts.size
+    and shifts[at].picker == shifts[at - 1].picker
+    and shifts[at].span.start - shifts[at - 1].span.end < 120
+}
+
+spec fn stretch_start(shifts: [Shift], at: Int) -> Int {
+  require 0 <= at < shifts.size
+  decreases at
+
+  if joins_stretch(shifts, at) { stretch_start(shifts, at - 1) } else { shifts[at].span.start }
+}
+
+// The rest that each of a picker's stretches earns from its start to its finish, added up.
+pub spec fn rest_earned(picker: Str, shifts: [Shift]) -> Int {
+  range_list(0, shifts.size)
+    .sum(last => if shifts[last].picker == picker and not joins_stretch(shifts, last + 1) {
+      rest_due(shifts[last].span.end - stretch_start(shifts, last))
+    } else {
+      0
+    })
 }

@@ -371,7 +371,8 @@ fn expected_reports(
   var payslips = "", compare = "Picker Bins Breaks Top-up Total ", shortfalls = ""
   var all_owed = 0, all_below = 0
   for picker in model.Picker.all {
-    whole = orchard.slip(shares, picker, periods.flat_map(days => days))
+    break_days = orchard.break_days(picker)
+    whole = orchard.slip(shares, break_days, picker, periods.flat_map(days => days))
     if whole.worked == 0 { continue }
 
     payslips.add("Payslip for {picker.name} Guaranteed ${dollars(orchard.rate)} an hour, ")
@@ -379,11 +380,11 @@ fn expected_reports(
     paid_by_period = orchard.paid(picker, periods, runs)
     var now = [0; 3], owed = 0, below = 0
     for at, days in periods {
-      slip = orchard.slip(shares, picker, days)
+      slip = orchard.slip(shares, break_days, picker, days)
       if slip.worked == 0 { continue }
 
       for day in days {
-        one = orchard.slip(shares, picker, [day])
+        one = orchard.slip(shares, break_days, picker, [day])
         if period != "day" and one.worked > 0 {
           payslips.add(
             "{orchard.date(day)} {times(one)} {dollars(one.pay[0])} {dollars(one.pay[1])} "

@@ -152,19 +152,38 @@ pub fn Orchard.paid(self, picker: Picker, periods: [List<Int>], runs: [List<Int>
   paid
 }
 
-// The shortest day that earns each rest break.
-const break_thresholds = [120, 361, 600, 841, 1080, 1321]
+// The day of each break that the picker earns. Their shifts are listed in order of time.
+pub fn Orchard.break_days(self, picker: Picker) -> List<Int> {
+  var days = List<Int>(), stretch = 0, finish: Int? = none
+  for shift in @shifts.filter(shift => shift.picker == picker) {
+    var from = shift.start
+    if finish is some(end) and @minutes_between(end, shift.start) < 120 {
+      from = end
+    } else {
+      stretch = 0
+    }
 
-// `shares` are those of all the bins.
-pub fn Orchard.slip(self, shares: [Share], picker: Picker, days: [Int]) -> Slip {
+    for minute in from..shift.end {
+      for _ in 0..@times_shown(minute) {
+        stretch += 1
+        if stretch % 480 is 120 | 361 { days.push(minute / 1440) }
+      }
+    }
+
+    finish = shift.end
+  }
+
+  days
+}
+
+// `shares` are those of all the bins, and `break_days` are the picker's.
+pub fn Orchard.slip(self, shares: [Share], break_days: [Int], picker: Picker, days: [Int]) -> Slip {
   var worked = 0, rest = 0, bins = 0, breaks = 0
   for day in days {
-    own = @shifts_on(day).filter(shift => shift.picker == picker)
-    first = own.map(shift => shift.start).min() else continue
-    last = own.map(shift => shift.end).max() else continue
-    day_worked = own.sum(shift => @minutes_between(shift.start, shift.end))
-    day_length = @minutes_between(first, last)
-    day_rest = 10 * break_thresholds.count(threshold => day_length >= threshold)
+    day_worked = @worked_on(picker, day)
+    if day_worked == 0 { continue }
+
+    day_rest = 10 * break_days.count(break_day => break_day == day)
     day_bins =
       shares.filter(share => share.picker == picker and share.day == day).sum(share => share.cents)
 

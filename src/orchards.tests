@@ -2,7 +2,7 @@
 import random
 import ./model { Bin, Crew, Grade, Orchard, Picker, Season, Shift }
 
-type Gap = Int where 0 <= it <= 90
+type Gap = Int where 0 <= it <= 200
 type Stint = Int where 1 <= it <= 500
 type Cents = Int where 1 <= it <= 6000
 type DaysOff = Int where 0 <= it <= 15
@@ -71,7 +71,7 @@ fn any_step(edit rng: random.Rng) -> Step {
   Step {
     picker: Picker.all[rng.below(Picker.all.size)],
     crew: Crew.all[rng.below(Crew.all.size)],
-    gap: rng.below(91),
+    gap: rng.below(201),
     length: 1 + rng.below(500),
     bins: List.filled_by(rng.below(3), _ => NewBin {
       grade: Grade.all[rng.below(Grade.all.size)],
@@ -80,4 +80,28 @@ fn any_step(edit rng: random.Rng) -> Step {
       runs_on: if rng.chance(0.3) { u8(rng.below(12)) } else { none },
     }),
   }
+}
+
+// Ana's work round the clock, from `start` minutes into the Saturday before the season's Sunday.
+pub data Roster { season: Season, start: Start, turns: Turns }
+type Start = Int where 0 <= it < 2880
+type Turns = List<Turn> where it.size <= 12
+pub data Turn { crew: Crew, length: Stint, gap: Gap }
+
+pub fn Roster.orchard(self) -> Orchard {
+  var orchard = Orchard { season: @season, sunday: 1, shifts: [], bins: [], rate: 2400 }
+  var next: Int = @start
+  for turn in @turns {
+    var start = orchard.next_plain_time(next)
+    finish = orchard.next_plain_time(start + turn.length)
+    while start < finish {
+      end = min(finish, (start / 1440 + 1) * 1440)
+      orchard.shifts.push(Shift { picker: :ana, crew: turn.crew, start, end })
+      start = end
+    }
+
+    next = finish + turn.gap
+  }
+
+  orchard
 }

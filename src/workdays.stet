@@ -152,6 +152,12 @@ pub fn all(sheet: Timesheet, shared_bins: [SharedBin], rate: HourlyRate) -> List
     shifts_are_counted(result, sheet.shifts, rate, _ => true)
   }
 
+  // Every break that a stretch of work earns is paid once, wherever midnight falls.
+  claim every picker: Text {
+    result.sum(day => if day.picker == picker { day.break_minutes } else { 0 })
+      == breaks.rest_earned(picker, sheet.shifts)
+  }
+
   bin_pay = bin_pay_by_day(shared_bins)
   days = sheet.shifts.group_by(shift => (shift.picker, shift.date))
   prove every _, shifts in days { timesheet.is_in_order(shifts) }

@@ -1,3 +1,6 @@
+import ./model { Season }
+import ./orchards { Roster, Turn }
+import ./records
 import ./samples { bin, march, shift }
 
 test "breaks are paid at the piece rate, or at the guarantee if that's higher" {
@@ -19,4 +22,25 @@ test "a day has the work in every crew, and its length includes the gaps" {
   expect days.map(day => (day.date.day, day.worked, day.break_minutes))
     == [(1, 320, 20), (2, 60, 0)]
   expect days.map(day => "{day.bin_pay} {day.break_pay}") == ["160.00 10.00", "0.00 0.00"]
+}
+
+fn expect_breaks_as_modeled(roster: Roster) {
+  orchard = roster.orchard()
+  days = all(records.read_timesheet(orchard.shifts_file()), [], 24.00)
+  expect days.flat_map(day => List.filled(day.break_minutes / 10, day.date))
+    == orchard.break_days(:ana).map(day => orchard.date(day))
+}
+
+test "each break that a stretch earns is paid on the date of its minute" (roster: Roster) {
+  expect_breaks_as_modeled(roster)
+}
+
+test "that holds wherever midnight or a change of the clocks falls" {
+  // The 120th and 361st minutes are in gaps, the 600th ends a shift, and the 841st begins one. A
+  // second stretch follows.
+  turns = [(60, 119), (151, 90), (180, 119), (61, 60), (1, 120), (120, 0)].map(
+    ((length, gap)) => Turn { crew: :north, length, gap }
+  )
+  season = each(Season.clocks_back, Season.clocks_forward)
+  expect_breaks_as_modeled(Roster { season, start: each(300..1700), turns })
 }
