@@ -13,10 +13,6 @@
 - **Is part of an overnight bin owed, if it was paid the next day?** We list it as owed. A lone
   picker who fills half of a $52 bin on each of two days is owed $26 for the first, though she had
   all $52 on the second. The alternative is to count that payment toward the days that earned it.
-- **When does a stretch of work end, for rest breaks?** We use the calendar day, gaps included. So
-  22:30 to 01:30 earns no break, nightly shifts from 22:00 to 06:00 earn six a day, and two half
-  hours at 06:00 and 20:00 earn four. The alternative is to run past midnight and start again after
-  a long gap, whose length you'd have to choose.
 - **Should pickers and crews be checked against a list?** We go by the names as typed. A misspelled
   picker (even by a letter from another alphabet that looks the same) is a second person, who can be
   in another crew at the same time. Two people with one name share a payslip. A picker in a
@@ -36,10 +32,14 @@
 7. A bin's price is the one that the older module gives its grade.
 8. What I'm taken to have been paid, over all my periods, is exactly what the older runs paid me,
    however often the guarantee is checked.
+9. Every break that a stretch of my work earns is paid once, wherever midnight falls.
 
 ## Other rules
-- A day's length, for rest breaks, runs from the picker's first start to their last finish. It earns
-  one break from 2 hours, and two past 6. That starts again after each 8 hours.
+- A picker's stretch of work runs from a start to a finish, across crews, shorter gaps and midnight.
+  A gap of two hours or more ends it. It earns a rest break with its 120th minute and its 361st, and
+  again eight hours after each.
+- A break belongs to the date of the minute that earns it, even if that minute is in a gap. It's ten
+  minutes, paid at the picker's piece rate for that date, or at the guarantee if that's higher.
 - Breaks that are due are paid whether or not they were taken, and count toward the hours that are
   guaranteed. Other gaps are unpaid.
 - Break pay and the guarantee round up to the cent.
@@ -54,7 +54,7 @@
   worked on it on its first day or its last. One wrong record stops the whole run.
 - Times are New Zealand clock times, and minutes are those that really passed. A time that the
   clocks skipped or showed twice is refused.
-- A shift ends by 24:00, so night work takes two rows and counts as two days. Years run from 1 to 9998.
+- A shift ends by 24:00, so night work takes two rows and is paid on two dates. Years run from 1 to 9998.
 - Names of pickers and crews, and tickets, ignore case, extra spaces, invisible characters and the
   shape of an apostrophe or a hyphen. Macrons count, so Hemi and Hēmi are two people. The
   timesheet's first spelling is printed.

@@ -36,8 +36,9 @@ would, so `--period-start` moves them too. Give it the files for whole runs, sin
 cover only in part is worked out from that part. NOTES.md says how a run is divided among shorter
 checking periods.
 
-The first file has a row for each unbroken stretch of work in one crew. Pickers clock off for meals
-and rest breaks, and the command adds the paid breaks that they're due.
+The first file has a row for each shift, which is unbroken work in one crew on one date. Pickers
+clock off for meals and rest breaks, and the command adds the paid breaks that they're due. Those go
+by stretch of work, which runs on past midnight until there's a gap of two hours or more.
 
     picker,crew,date,start,end
     Ana,North,2027-03-01,07:00,11:00
@@ -72,8 +73,10 @@ handed to the reports. They're about runs that finish, and don't rule out a cras
 **Days and breaks**
 - Each minute of a shift, and each cent of a share, reaches that picker's day for that date, once.
   Between them, the pickers get exactly the price of all the bins.
-- A calendar day has the rest breaks that are due from its earliest start to its latest finish. They
-  get the fewest cents that meet both that day's piece rate and the guarantee.
+- Every break that a picker's stretches earn is in their pay, once, wherever midnight falls.
+- Each date has the breaks that its shifts' minutes earn, and those that its part of a gap earns.
+  Finding the midnight that divides a gap is only tested.
+- A date's breaks get the fewest cents that meet both that date's piece rate and the guarantee.
 
 **The guarantee**
 - Every shift is in one checking period. In each, a picker's pay meets the guarantee for all their

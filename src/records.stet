@@ -14,6 +14,7 @@ pub fn read_timesheet(text: Str) -> Timesheet {
       picker: pickers.of(sheet.text("picker")),
       crew: crews.of(sheet.text("crew")),
       date,
+      midnight: sheet.midnight(date),
       span: sheet.span(date, date),
       line: sheet.line(),
     })

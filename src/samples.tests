@@ -13,7 +13,14 @@ pub fn span(day: Int, start: Int, end: Int) -> Span {
 }
 
 pub fn shift(picker: Str, crew: Str, day: Int, start: Int, end: Int) -> Shift {
-  Shift { picker, crew, date: march(day), span: span(day, start, end), line: 0 }
+  Shift {
+    picker,
+    crew,
+    date: march(day),
+    midnight: day * 1440,
+    span: span(day, start, end),
+    line: 0,
+  }
 }
 
 pub fn bin(price: Price, crew: Str, day: Int, start: Int, end: Int) -> Bin {

@@ -148,6 +148,11 @@ pub fn Sheet.span(self, first_day: Date, last_day: Date) -> Span {
   Span { start, end }
 }
 
+// The minute when a date begins in New Zealand.
+pub fn Sheet.midnight(self, date: Date) -> Minute {
+  @zone.start_of_day(date).seconds().floor_div(60)
+}
+
 fn Sheet.minute(self, column: Str, date: Date) -> Minute {
   text = @text(column)
   local = local_time(date, text)

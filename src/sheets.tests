@@ -41,6 +41,7 @@ test "each day ends at the minute when the next begins" {
 
   days = dates.map(date => sheet.span(date, date))
   for at in 1..days.size { expect days[at - 1].end == days[at].start }
+  for at, date in dates { expect sheet.midnight(date) == days[at].start }
 }
 
 test "a column that's there twice is a mistake" {

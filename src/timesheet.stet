@@ -2,10 +2,12 @@
 part proofs/timesheet
 
 import time { Date }
-import ./spans { Span }
+import ./spans { Minute, Span }
 
-// An unbroken stretch of work in one crew. `line` is where the timesheet's file has it.
-pub data Shift { picker: Text, crew: Text, date: Date, span: Span, line: Int }
+// Unbroken work in one crew. `midnight` is when its date begins, and `line` is where the
+// timesheet's file has it.
+pub data Shift { picker: Text, crew: Text, date: Date, midnight: Minute, span: Span, line: Int }
+  where midnight <= span.start
 
 pub type Timesheet { pub readonly shifts: List<Shift> }
   // No picker is in two crews at once, or twice in one.

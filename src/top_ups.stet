@@ -1,5 +1,6 @@
 // Tops each picker's pay up to the hourly guarantee, one checking period at a time.
 import ./bins { SharedBin }
+import ./breaks
 import ./money { Earnings, HourlyRate, Money }
 import ./periods { Calendar, Period }
 import ./proofs/sums
@@ -118,6 +119,31 @@ fn by_period(days: [Workday], calendar: Calendar, rate: HourlyRate) -> List<Peri
     )
   }
 
+  claim every picker: Text {
+    result.sum(pay => workdays.rest_for(picker, pay.days)) == workdays.rest_for(picker, days)
+  } by {
+    prove every pay in result {
+      workdays.rest_for(picker, pay.days)
+        == days.sum(
+          day => if (day.picker, calendar.period_of(day.date)) == (pay.picker, pay.period)
+              and day.picker == picker {
+            day.break_minutes
+          } else {
+            0
+          }
+        )
+    }
+
+    sums.by_key(
+      result,
+      pay => (pay.picker, pay.period),
+      pay => workdays.rest_for(picker, pay.days),
+      days,
+      day => (day.picker, calendar.period_of(day.date)),
+      day => if day.picker == picker { day.break_minutes } else { 0 },
+    )
+  }
+
   groups = days.group_by(day => (day.picker, calendar.period_of(day.date)))
   groups.entry_list().map(group => PeriodPay.new(group.key.0, group.key.1, group.value, rate))
 }
@@ -157,6 +183,12 @@ pub fn from_records(
         and calendar.period_of(day.date) == pay.period
         and day.follows(sheet.shifts, shared_bins, rate)
     }
+  }
+
+  // Every break that a picker's stretches earn is in their pay, once.
+  claim every picker: Text {
+    result.sum(pay => workdays.rest_for(picker, pay.days))
+      == breaks.rest_earned(picker, sheet.shifts)
   }
 
   // Between them, the pickers get the price of all the bins.

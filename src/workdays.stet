@@ -49,30 +49,28 @@ pub fn Workday.new(
 
 pub fn Workday.paid_minutes(self) -> Int { @worked + @break_minutes }
 
-// The day has every minute of these shifts, and pays for the breaks that are due between their
-// earliest start and their latest finish.
+// The day has every minute of these shifts, and the fewest cents that pay for its breaks.
 pub spec fn Workday.is_made_of(self, shifts: [Shift], rate: HourlyRate) -> Bool {
-  start = shifts.map(shift => Int(shift.span.start)).min() else return false
-  end = shifts.map(shift => Int(shift.span.end)).max() else return false
-  @worked == timesheet.minutes_in(shifts)
-    and @break_minutes == breaks.rest_due(end - start)
+  shifts.size > 0
+    and @worked == timesheet.minutes_in(shifts)
     and pays_for_breaks(@break_pay.units, self, rate)
     and not pays_for_breaks(@break_pay.units - 1, self, rate)
 }
 
-// `shifts` are one picker's on one day, in order of time.
-fn from_shifts(shifts: [Shift], bin_pay: Earnings, rate: HourlyRate) -> Workday {
+// `shifts` are one picker's on one day.
+fn from_shifts(
+  shifts: [Shift],
+  break_minutes: Minutes,
+  bin_pay: Earnings,
+  rate: HourlyRate,
+) -> Workday {
   require not shifts.is_empty()
   claim result.picker == shifts[0].picker and result.date == shifts[0].date
-  claim result.bin_pay == bin_pay
-  claim if timesheet.is_in_order(shifts) and shifts.all(shift => shift.picker == result.picker) {
-    result.is_made_of(shifts, rate)
-  }
+  claim result.break_minutes == break_minutes and result.bin_pay == bin_pay
+  claim result.is_made_of(shifts, rate)
 
-  first = shifts[0]
-  day_length = shifts[shifts.size - 1].span.end - first.span.start
   worked = shifts.sum(shift => Int(shift.span.minutes()))
-  Workday.new(first.picker, first.date, worked, breaks.break_minutes_for(day_length), bin_pay, rate)
+  Workday.new(shifts[0].picker, shifts[0].date, worked, break_minutes, bin_pay, rate)
 }
 
 // A picker, and a date.
@@ -124,7 +122,7 @@ spec fn has_no_day_twice(days: [Workday]) -> Bool {
   }
 }
 
-// The day has all of that picker's shifts and shares on its date, and no others.
+// The day has all of that picker's shifts, breaks and shares on its date, and no others.
 pub spec fn Workday.follows(
   self,
   shifts: [Shift],
@@ -132,7 +130,12 @@ pub spec fn Workday.follows(
   rate: HourlyRate,
 ) -> Bool {
   @is_made_of(shifts.filter(shift => (shift.picker, shift.date) == (@picker, @date)), rate)
+    and @break_minutes == breaks.rest_on((@picker, @date), shifts, shifts.size)
     and @bin_pay.units == cents_from_bins((@picker, @date), shared_bins)
+}
+
+pub spec fn rest_for(picker: Str, days: [Workday]) -> Int {
+  days.sum(day => if day.picker == picker { day.break_minutes } else { 0 })
 }
 
 // Returns every picker's days, in order of picker and then of date.
@@ -154,12 +157,19 @@ pub fn all(sheet: Timesheet, shared_bins: [SharedBin], rate: HourlyRate) -> List
 
   // Every break that a stretch of work earns is paid once, wherever midnight falls.
   claim every picker: Text {
-    result.sum(day => if day.picker == picker { day.break_minutes } else { 0 })
-      == breaks.rest_earned(picker, sheet.shifts)
+    rest_for(picker, result) == breaks.rest_earned(picker, sheet.shifts)
+  } by {
+    breaks.days_have_each_break(
+      picker,
+      result,
+      day => (day.picker, day.date),
+      day => day.break_minutes,
+      sheet.shifts,
+    )
   }
 
   bin_pay = bin_pay_by_day(shared_bins)
+  rest = breaks.rest_by_day(sheet)
   days = sheet.shifts.group_by(shift => (shift.picker, shift.date))
-  prove every _, shifts in days { timesheet.is_in_order(shifts) }
-  days.map((day, shifts) => from_shifts(shifts, bin_pay.get(day) else 0, rate))
+  days.map((day, shifts) => from_shifts(shifts, rest[day], bin_pay.get(day) else 0, rate))
 }

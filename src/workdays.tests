@@ -10,7 +10,7 @@ test "breaks are paid at the piece rate, or at the guarantee if that's higher" {
   expect Workday.new("Ana", march(1), 100, 0, 100.00, 24.00).break_pay == 0.00
 }
 
-test "a day has the work in every crew, and its length includes the gaps" {
+test "a day has the work in every crew, and its stretch includes the gaps" {
   sheet = Timesheet.new([
     shift("Ana", "A", 2, 420, 480),
     shift("Ana", "B", 1, 660, 800),
