@@ -309,6 +309,23 @@ test "a wrong record or a missing file is named, and nothing is printed" with sc
   })
 }
 
+test "a bin that's open for more than seven days is a wrong record" with scenarios {
+  with_tool(() => {
+    write_records(
+      ["Ana,N,2027-03-01,7:00,8:00", "Ben,N,2027-03-08,7:00,8:00", "Ben,N,2027-03-09,7:00,8:00"],
+      [
+        "1,premium,N,2027-03-01,7:00,8:00,2027-03-08",
+        "2,premium,N,2027-03-01,7:00,8:00,2027-03-09",
+      ],
+    )
+    expect_failure(
+      "shares shifts bins",
+      1,
+      "bins:3: end_date 2027-03-09 is more than 7 days after date 2027-03-01",
+    )
+  })
+}
+
 // It can price no bin, and its pay runs pay nobody.
 type BrokenModule {}
 
