@@ -6,6 +6,9 @@ import ./money { Money, Price }
 import ./spans { Minutes, Span }
 import ./timesheet { Shift, Timesheet }
 
+// The most that a bin's last day may be after its first. More than that is taken for a slip.
+pub const max_days_open = 7
+
 // A bin may be left part full overnight. `line` is where the bins' file has it.
 pub data Bin {
   ticket: Text,
@@ -16,7 +19,7 @@ pub data Bin {
   last_day: Date,
   span: Span,
   line: Int,
-} where first_day <= last_day
+} where first_day <= last_day and last_day.day_number() - first_day.day_number() <= max_days_open
 
 // One picker's work on one bin in one day.
 pub data Work { picker: Text, date: Date, minutes: Minutes }

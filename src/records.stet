@@ -1,4 +1,5 @@
 // Reads the orchard's two files: the timesheet and the bins.
+import time
 import ./bins { Bin, SharedBin }
 import ./money { Price }
 import ./older { Older }
@@ -44,6 +45,15 @@ pub fn read_bins(text: Str, worked: Timesheet) -> List<SharedBin> {
   // Each bin has the price that the older module gave for its own grade.
   claim if succeeds {
     every shared in result { is_older_price(shared.bin.grade, shared.bin.price) }
+  }
+
+  // Nobody shares a bin for work that's more than a week after the day when it was begun.
+  claim if succeeds {
+    every shared in result {
+      every share in shared.shares {
+        time.epoch_day(share.work.date) - time.epoch_day(shared.bin.first_day) <= 7
+      }
+    }
   }
 
   var crews = Spellings.new()

@@ -1,4 +1,5 @@
 import csv
+import time { Date }
 
 const shifts = """
   picker,crew,date,start,end
@@ -60,6 +61,24 @@ test "a bin can't end on a day before it starts" {
   expect bins_from("1,juice,North,2027-03-02,07:00,08:00,2027-03-01") fails Mistake {
     line: 2,
     message: "the end isn't after the start",
+  }
+}
+
+test "a bin is accepted just if it ends within seven days, whatever the dates and times" {
+  // These weeks have the end of a month, a leap day, a new year and each change of the clocks.
+  first = Date.parse(each("2027-02-25", "2028-02-25", "2027-12-28", "2027-04-01", "2027-09-23"))
+    else never
+  days = each(1, 2, 6, 7, 8, 9, 10, 28, 31, 365)
+  (start, end) = each(("00:00", "24:00"), ("23:59", "00:01"))
+  last = first.plus_days(days) else never
+
+  rows = "Ana,North,{first},00:00,24:00\nBen,North,{last},00:00,24:00"
+  sheet = read_timesheet("picker,crew,date,start,end\n{rows}")
+  text = "bin,grade,crew,date,start,end,end_date\n1,juice,North,{first},{start},{end},{last}"
+  if days <= 7 {
+    expect read_bins(text, sheet)[0].shares.map(share => share.work.picker) == ["Ana", "Ben"]
+  } else {
+    expect read_bins(text, sheet) fails Mistake { line: 2, .. }
   }
 }
 
