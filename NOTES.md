@@ -17,8 +17,6 @@
   picker (even by a letter from another alphabet that looks the same) is a second person, who can be
   in another crew at the same time. Two people with one name share a payslip. A picker in a
   misspelled crew gets only the guarantee. Tickets 7 and 007 are two bins. None of these is reported.
-- **How long may a bin stay open?** We set no limit, so an end_date of the 11th for the 1st shares it
-  over eleven days, if its crew worked on it on both.
 - **How is a bin paid that's open between two pay runs?** We refuse it unless the timesheet has both
   its first day and its last, so those days have to be in the same run.
 

@@ -43,7 +43,9 @@ by stretch of work, which runs on past midnight until there's a gap of two hours
     picker,crew,date,start,end
     Ana,North,2027-03-01,07:00,11:00
 
-The second has a row for each bin. `end_date` is only needed for one that's finished on a later day.
+The second has a row for each bin. `end_date` is only needed for one that's finished on a later day,
+and is refused if it's more than seven days after `date`. A slip within those seven days isn't
+caught if the crew worked on both dates, and shares the bin with whoever was in the crew in between.
 Both files may have other columns, which are ignored.
 
     bin,grade,crew,date,start,end,end_date
@@ -62,6 +64,8 @@ handed to the reports. They're about runs that finish, and don't rule out a cras
 - Everyone who was in its crew while it was being filled has one share for each day that they worked
   on it, with exactly those minutes. Nobody else has any. This goes by the shifts that are dated from
   the bin's first day to its last. That a shift's times fall on its date is only tested.
+- Nobody has a share for work that's more than seven days after the bin's first day. That's checked
+  for every bin as it's read.
 - A bin that's been read is always shared, unless nobody worked on it on its first day or its last.
 
 **Crews**

@@ -18,7 +18,8 @@ type Steps = List<Step> where it.size <= 14
 // A picker's next shift on a day, and the bins that are begun during it.
 data Step { picker: Picker, crew: Crew, gap: Gap, length: Stint, bins: NewBins }
 
-// A bin that runs on is finished with one of its crew's later shifts, which that number chooses.
+// A bin that runs on is finished with one of its crew's later shifts, up to seven days on, which
+// that number chooses.
 data NewBin { grade: Grade, offset: u16, length: Stint, runs_on: u8? }
 type NewBins = List<NewBin> where it.size <= 3
 
@@ -50,7 +51,11 @@ fn NewBin.begun_in(self, shift: Shift, orchard: Orchard) -> Bin {
   chosen = shift.start + Int(@offset) % (shift.end - shift.start)
   start = if orchard.times_shown(chosen) == 1 { chosen } else { shift.start }
   end = if @runs_on is some(choice) {
-    later = orchard.shifts.filter(other => other.crew == shift.crew and other.end > start)
+    later = orchard.shifts.filter(
+      other => other.crew == shift.crew
+        and other.end > start
+        and other.start / 1440 - start / 1440 <= 7
+    )
     later[Int(choice) % later.size].end
   } else {
     orchard.next_plain_time(min(start + @length, (start / 1440 + 1) * 1440))

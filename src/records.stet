@@ -54,6 +54,8 @@ pub fn read_bins(text: Str, worked: Timesheet) -> List<SharedBin> {
         time.epoch_day(share.work.date) - time.epoch_day(shared.bin.first_day) <= 7
       }
     }
+  } by {
+    bins.every_share_is_for_an_open_day(shared, worked.shifts)
   }
 
   var crews = Spellings.new()
@@ -74,6 +76,12 @@ pub fn read_bins(text: Str, worked: Timesheet) -> List<SharedBin> {
     grade = sheet.text("grade")
     first_day = sheet.date("date")
     last_day = sheet.last_day(first_day)
+    if last_day.day_number() - first_day.day_number() > bins.max_days_open {
+      fail sheet.mistake(
+        "end_date {last_day} is more than {bins.max_days_open} days after date {first_day}"
+      )
+    }
+
     listed.push(Bin {
       ticket,
       grade,

@@ -118,3 +118,10 @@ pub proof fn every_share_has_a_shift(shared: SharedBin, shifts: [Shift]) {
     }
   }
 }
+
+pub proof fn every_share_is_for_an_open_day(shared: SharedBin, shifts: [Shift]) {
+  require shared.follows(shifts)
+  claim every share in shared.shares { shared.bin.is_open_on(share.work.date) } by {
+    minutes_need_a_shift(shared.bin, share.work.picker, share.work.date, shifts)
+  }
+}
