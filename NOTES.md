@@ -1,24 +1,7 @@
 # Notes
 
 ## Open questions about the spec
-- **What did the older calculation pay for breaks and top-ups?** The spec compares them, but gives
-  only its prices by grade and its equal split. We gave it simple rules of its own, which are at the
-  top of legacy/orchard_pay.py, and made up its grades and prices. Every past shortfall depends on
-  them, so check them against what the orchard really paid.
-- **How long is a checking period?** The user chooses a day, a week or a fortnight. The default is a
-  day, since that never pays less than the others.
-- **Which breaks are paid, and at what rate?** We took the ten-minute rest breaks of the Employment
-  Relations Act, and pay them at the picker's piece rate for the day, or at the guarantee if that's
-  higher. Nobody has checked this against the law or the pickers' agreements.
-- **Is part of an overnight bin owed, if it was paid the next day?** We list it as owed. A lone
-  picker who fills half of a $52 bin on each of two days is owed $26 for the first, though she had
-  all $52 on the second. The alternative is to count that payment toward the days that earned it.
-- **Should pickers and crews be checked against a list?** We go by the names as typed. A misspelled
-  picker (even by a letter from another alphabet that looks the same) is a second person, who can be
-  in another crew at the same time. Two people with one name share a payslip. A picker in a
-  misspelled crew gets only the guarantee. Tickets 7 and 007 are two bins. None of these is reported.
-- **How is a bin paid that's open between two pay runs?** We refuse it unless the timesheet has both
-  its first day and its last, so those days have to be in the same run.
+None.
 
 ## Rules that must always hold
 1. The shares of a bin add up to its price, to the cent.
@@ -45,8 +28,7 @@
   then by name as it's printed, with A to Z before a to z.
 - A bin that's left overnight pays on each day that it was worked on. The older calculation pays it
   all on the day when it's finished.
-- Headings are matched as names are, and a space counts as an underscore. If the bins have no
-  end_date column, a row with a later date in an extra column is refused, in case that's its last day.
+- Headings are matched as names are, and a space counts as an underscore.
 - A crew may fill several bins at once, and each is shared by itself.
 - A bin is refused if its ticket is listed twice, its grade has no price, or nobody in its crew
   worked on it on its first day or its last. One wrong record stops the whole run.
@@ -61,7 +43,7 @@
 - A note may have several lines, but is refused if it looks like a row that stray quote marks have
   swallowed.
 - The two files are the whole pay run, at one rate and one set of prices. A period that they cover
-  only in part is checked on that part.
+  only in part is checked on that part, and a stretch of work has only the shifts that they list.
 - The older calculation is run once for each `--older-period`, at the same rate, and its answers are
   taken to be what was paid. A checking period that holds whole runs was paid their sum.
 - A run that holds several checking periods is divided among them, for each picker. Each gets the

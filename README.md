@@ -5,8 +5,7 @@ on it, adds paid rest breaks, and tops pay up to an hourly guarantee. It prints 
 before holiday pay and tax), and shows what the older calculation underpaid.
 
 That calculation is legacy/orchard_pay.py, which the command calls. It also has the grades and their
-prices, so to change those, edit it and build again. Read the open questions in NOTES.md before you
-pay anyone.
+prices, so to change those, edit it and build again. Read the limits below before you pay anyone.
 
 ## Running it
 Build it with `stet build`, which needs Python 3.11 and a C compiler. Keep tmp/main.foreign beside
@@ -32,9 +31,8 @@ day of any one period. A fortnight needs that option.
 
 `compare` and `shortfalls` also take `--older-period`, which is how often the older calculation was
 run: `day`, `week` (the default) or `fortnight`. Its runs start where checking periods of that length
-would, so `--period-start` moves them too. Give it the files for whole runs, since one that they
-cover only in part is worked out from that part. NOTES.md says how a run is divided among shorter
-checking periods.
+would, so `--period-start` moves them too. NOTES.md says how a run is divided among shorter checking
+periods.
 
 The first file has a row for each shift, which is unbroken work in one crew on one date. Pickers
 clock off for meals and rest breaks, and the command adds the paid breaks that they're due. Those go
@@ -43,9 +41,7 @@ by stretch of work, which runs on past midnight until there's a gap of two hours
     picker,crew,date,start,end
     Ana,North,2027-03-01,07:00,11:00
 
-The second has a row for each bin. `end_date` is only needed for one that's finished on a later day,
-and is refused if it's more than seven days after `date`. A slip within those seven days isn't
-caught if the crew worked on both dates, and shares the bin with whoever was in the crew in between.
+The second has a row for each bin. `end_date` is only needed for one that's finished on a later day.
 Both files may have other columns, which are ignored.
 
     bin,grade,crew,date,start,end,end_date
@@ -53,6 +49,26 @@ Both files may have other columns, which are ignored.
 
 It exits with 1 for a wrong record, naming the file and line, 2 for a wrong option or an unreadable
 file, 3 if output was lost, and 4 if the Python module failed.
+
+## Limits
+- **Rest breaks have had no legal check.** They're ten minutes each, at the picker's piece rate for
+  that date or the guarantee, whichever is higher.
+- **Past pay is worked out, not looked up.** It's what the rules and prices in legacy/orchard_pay.py
+  give for these files. So give whole older runs, or "Paid" comes from just the part that's there.
+- **Names and tickets go as typed,** with no list to check them against. A misspelled picker is a
+  second person, who can be in another crew at the same time. Two people with one name share a
+  payslip. A picker in a misspelled crew gets only the guarantee. Tickets 7 and 007 are two bins.
+  None of these is reported.
+- **A bin's `end_date` may be at most seven days after its `date`,** or it's a wrong record. A slip
+  within those days isn't caught if the crew worked on both dates, and shares the bin with whoever
+  was in the crew in between.
+- **Both ends of an overnight bin must be in the same files,** or it's refused. Keep a night's
+  stretch of work in the same files too. If it's cut in two, each part earns its breaks by itself,
+  and nothing warns you.
+- **Part of an overnight bin is owed for the period when it was picked,** even if the older
+  calculation paid it in a later one.
+- **Bins with a later date in an extra column need an `end_date` column,** which may be empty.
+  Without it they're refused, in case that date is when they were finished.
 
 ## What's proved
 The proofs start from the shifts and bins as they've been read, and stop at the amounts that are
@@ -64,8 +80,7 @@ handed to the reports. They're about runs that finish, and don't rule out a cras
 - Everyone who was in its crew while it was being filled has one share for each day that they worked
   on it, with exactly those minutes. Nobody else has any. This goes by the shifts that are dated from
   the bin's first day to its last. That a shift's times fall on its date is only tested.
-- Nobody has a share for work that's more than seven days after the bin's first day. That's checked
-  for every bin as it's read.
+- Nobody has a share for work that's more than seven days after the bin's first day.
 - A bin that's been read is always shared, unless nobody worked on it on its first day or its last.
 
 **Crews**
@@ -112,8 +127,10 @@ order of their rows and what goes into each total.
 
 All four reports are checked against a minute-by-minute model. Its generated records have up to six
 pickers, three crews and sixteen days of work, with days off between them. They cross the ends of
-weeks and fortnights, both changes of the clocks, a new year and a leap day. A season of 180,000
-shifts and 180,000 bins is checked to add up, and takes each command a few seconds.
+weeks and fortnights, both changes of the clocks, a new year and a leap day, with each length of
+period and of older run. The breaks of work round the clock are checked against it too, with
+midnight at each minute of a stretch. A season of 180,000 shifts and 180,000 bins is checked to add
+up, and takes each command a few seconds.
 
 ## What's checked as it runs
 Python's amounts are checked on every call to be whole cents and not negative, and each of its pay
