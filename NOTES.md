@@ -34,7 +34,8 @@ None.
   worked on it on its first day or its last. One wrong record stops the whole run.
 - Times are New Zealand clock times, and minutes are those that really passed. A time that the
   clocks skipped or showed twice is refused.
-- A shift ends by 24:00, so night work takes two rows and is paid on two dates. Years run from 1 to 9998.
+- A shift ends by 24:00, so night work takes two rows and is paid on two dates. Years run from 1 to
+  9998.
 - Names of pickers and crews, and tickets, ignore case, extra spaces, invisible characters and the
   shape of an apostrophe or a hyphen. Macrons count, so Hemi and Hēmi are two people. The
   timesheet's first spelling is printed.

@@ -117,10 +117,6 @@ pub fn with_older(
   payments = runs.within(calendar, sheet, shared_bins)
   paid = paid_by_period(payments, calendar)
   comparisons = pay.map(now => Comparison { now, paid: paid[(now.picker, now.period)] })
-  prove every at in 0..pay.size { identical(comparisons[at].now, pay[at]) }
-  prove every compared in comparisons {
-    compared.paid.units == cents_in(compared.now.picker, compared.now.period, payments, calendar)
-  }
 
   prove every picker: Text {
     cents_paid(picker, comparisons) == past_pay.cents_for(picker, payments)

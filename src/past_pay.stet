@@ -147,6 +147,12 @@ pub fn Runs.new(
   }
 
   worked = sheet.shifts.group_by(shift => (shift.picker, calendar.period_of(shift.date)))
+
+  // A payment is dated by its first shift, which is in the run that it's for.
+  prove every key, shifts in worked {
+    (shifts[0].picker, calendar.period_of(shifts[0].date)) == key
+  }
+
   payments = worked.map(((picker, period), shifts) => {
     paid = paid_by_period[period].get(picker)
       else fail glue.LibraryError { message: "it has no pay for {picker} in {period}" }

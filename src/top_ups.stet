@@ -1,4 +1,6 @@
 // Tops each picker's pay up to the hourly guarantee, one checking period at a time.
+part proofs/top_ups
+
 import ./bins { SharedBin }
 import ./breaks
 import ./money { Earnings, HourlyRate, Money }
@@ -122,26 +124,7 @@ fn by_period(days: [Workday], calendar: Calendar, rate: HourlyRate) -> List<Peri
   claim every picker: Text {
     result.sum(pay => workdays.rest_for(picker, pay.days)) == workdays.rest_for(picker, days)
   } by {
-    prove every pay in result {
-      workdays.rest_for(picker, pay.days)
-        == days.sum(
-          day => if (day.picker, calendar.period_of(day.date)) == (pay.picker, pay.period)
-              and day.picker == picker {
-            day.break_minutes
-          } else {
-            0
-          }
-        )
-    }
-
-    sums.by_key(
-      result,
-      pay => (pay.picker, pay.period),
-      pay => workdays.rest_for(picker, pay.days),
-      days,
-      day => (day.picker, calendar.period_of(day.date)),
-      day => if day.picker == picker { day.break_minutes } else { 0 },
-    )
+    periods_have_each_break(picker, result, days, calendar)
   }
 
   groups = days.group_by(day => (day.picker, calendar.period_of(day.date)))
