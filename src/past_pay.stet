@@ -60,6 +60,7 @@ spec fn bins_in(period: Period, shared_bins: [SharedBin], calendar: Calendar) ->
 
 // The records for one pay run in each of the calendar's periods.
 fn pay_runs(sheet: Timesheet, shared_bins: [SharedBin], calendar: Calendar) -> Map<Period, PayRun> {
+  claim every shift in sheet.shifts { result.has(calendar.period_of(shift.date)) }
   claim every period, run in result {
     run.shifts == shifts_in(period, sheet.shifts, calendar)
       and run.bins == bins_in(period, shared_bins, calendar)
@@ -153,6 +154,7 @@ pub fn Runs.new(
     (shifts[0].picker, calendar.period_of(shifts[0].date)) == key
   }
 
+  prove every key, _ in worked { paid_by_period.has(key.1) }
   payments = worked.map(((picker, period), shifts) => {
     paid = paid_by_period[period].get(picker)
       else fail glue.LibraryError { message: "it has no pay for {picker} in {period}" }
