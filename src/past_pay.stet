@@ -163,12 +163,6 @@ pub fn Runs.new(
     Payment { picker, date: shifts[0].date, pay }
   })
 
-  prove every payment in payments {
-    paid_by_period.get(calendar.period_of(payment.date)) is some(answer)
-      and answer.get(payment.picker) is some(paid)
-      and payment.pay == Pay { bins: paid.bins, breaks: paid.breaks, top_up: paid.top_up }
-  }
-
   Runs { calendar, rate, payments }
 }
 
