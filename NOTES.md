@@ -8,22 +8,29 @@ None.
 2. My share of a bin follows the minutes that I worked on it.
 3. I'm never counted in two crews at once, and none of my minutes counts twice.
 4. My rest breaks are paid, at no less than I earn while I pick.
-5. I never get less than the hourly guarantee in any checking period.
+5. In every checking period, my pay covers each minute of my work and rest at my guarantee for that
+   minute's date, which is never less than the general rate.
 6. A good period never offsets a poor one, in my top-ups or in my past shortfalls.
 7. A bin's price is the one that the older module gives its grade.
 8. What I'm taken to have been paid, over all my periods, is exactly what the older runs paid me,
    however often the guarantee is checked.
 9. Every break that a stretch of my work earns is paid once, wherever midnight falls.
+10. My pay for a period never depends on another picker's own rate, or on a rate that starts after
+    that period.
 
 ## Other rules
 - A picker's stretch of work runs from a start to a finish, across crews, shorter gaps and midnight.
   A gap of two hours or more ends it. It earns a rest break with its 120th minute and its 361st, and
   again eight hours after each.
 - A break belongs to the date of the minute that earns it, even if that minute is in a gap. It's ten
-  minutes, paid at the picker's piece rate for that date, or at the guarantee if that's higher.
+  minutes, paid at the picker's piece rate or their guarantee for that date, whichever is higher.
 - Breaks that are due are paid whether or not they were taken, and count toward the hours that are
   guaranteed. Other gaps are unpaid.
-- Break pay and the guarantee round up to the cent.
+- Break pay rounds up to the cent for each date. A period's guarantee is added up exactly, each
+  date's work and rest at that date's guarantee, and rounds up once. A change of rate doesn't split
+  a period.
+- A payslip gives the guarantee on the picker's first date worked, and then each date worked whose
+  guarantee differs from that of the date worked before it.
 - A bin's odd cents go to the shares that lost most by rounding. Ties go to the earlier day, and
   then by name as it's printed, with A to Z before a to z.
 - A bin that's left overnight pays on each day that it was worked on. The older calculation pays it
@@ -43,14 +50,22 @@ None.
   that's read is refused if it has a control character or a mark for the direction of text.
 - A note may have several lines, but is refused if it looks like a row that stray quote marks have
   swallowed.
-- The two files are the whole pay run, at one rate and one set of prices. A period that they cover
-  only in part is checked on that part, and a stretch of work has only the shifts that they list.
-- The older calculation is run once for each `--older-period`, at the same rate, and its answers are
-  taken to be what was paid. A checking period that holds whole runs was paid their sum.
+- A row of the rates file is refused if its date or rate is bad or blank, or if an earlier row has
+  the same date and picker, or the same date and is general too, even if their rates agree.
+- A shift is refused if its date has no general rate yet, even if its picker has their own. The
+  timesheet's first such line is given.
+- A picker who has a rate but no shifts is named once on standard error, and the run goes on.
+- The shifts and bins are the whole pay run, at one set of prices. A period that they cover only in
+  part is checked on that part, and a stretch of work has only the shifts that they list.
+- The older calculation is run once for each `--older-period`, and its answers are taken to be what
+  was paid. A checking period that holds whole runs was paid their sum.
+- An older run has one rate for all its pickers: the general rate on the earliest date that anyone
+  worked in it.
 - A run that holds several checking periods is divided among them, for each picker. Each gets the
-  bins and breaks that a run of its own would have paid. The rest goes to them in date order, each
-  taking no more than the top-up of a run of its own. The last one worked in takes any cents left.
-  If a run paid less than those bins and breaks, that's a failure of the older module.
+  bins and breaks that a run of its own would have paid, at the real run's rate. The rest goes to
+  them in date order, each taking no more than the top-up of a run of its own. The last one worked
+  in takes any cents left. If a run paid less than those bins and breaks, that's a failure of the
+  older module.
 - A shortfall is a period's whole pay under the new rules, less its whole pay under the older ones.
   "Below guarantee" is the part of it that's needed just to reach the guarantee. `compare` shows
   net changes, which aren't what's owed.
