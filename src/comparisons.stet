@@ -20,7 +20,7 @@ pub fn Comparison.shortfall(self) -> Money {
   claim result.units == max(@cents_missing(), 0)
 
   // Once it's paid, the picker has had the guarantee for this period.
-  claim top_ups.meets_guarantee(@paid.units + result.units, @now.days, @now.rate)
+  claim top_ups.meets_guarantee(@paid.units + result.units, @now.days)
 
   max(@now.due().total() - @paid, 0)
 }
@@ -30,12 +30,10 @@ pub fn Comparison.below_guarantee(self) -> Money {
   claim 0 <= result.units <= max(@cents_missing(), 0)
 
   // It's enough, and a cent less wouldn't be.
-  claim top_ups.meets_guarantee(@paid.units + result.units, @now.days, @now.rate)
-  claim result == 0
-    or not top_ups.meets_guarantee(@paid.units + result.units - 1, @now.days, @now.rate)
+  claim top_ups.meets_guarantee(@paid.units + result.units, @now.days)
+  claim result == 0 or not top_ups.meets_guarantee(@paid.units + result.units - 1, @now.days)
 
-  guaranteed: Money = money.wages(@now.rate, @now.days.sum(day => day.paid_minutes()))
-  max(guaranteed - @paid, 0)
+  max(top_ups.guaranteed(@now.days) - @paid, 0)
 }
 
 pub fn owed(compared: [Comparison]) -> Money {
@@ -86,7 +84,10 @@ pub fn with_older(
   calendar: Calendar,
 ) -> List<Comparison> {
   // Both calculations have to use the same guarantee.
-  proved require every now in pay { now.rate == runs.rate }
+  proved require every now in pay {
+    every day in now.days { day.rate == runs.rate }
+  }
+
   proved require calendar.start == runs.calendar.start
   proved require past_pay.are_for_work(runs.payments, sheet.shifts)
   proved require top_ups.has_no_period_twice(pay)

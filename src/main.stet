@@ -88,7 +88,9 @@ fn read_records(shifts_file: cli.File, bins_file: cli.File) -> Records {
 
 fn Records.pay(self, terms: Terms) -> List<PeriodPay> {
   // The guarantee is the one that the user gave.
-  claim every pay in result { pay.rate == terms.rate }
+  claim every pay in result {
+    every day in pay.days { day.rate == terms.rate }
+  }
 
   top_ups.from_records(@sheet, @bins, terms.calendar(), terms.rate)
 }

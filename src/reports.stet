@@ -56,7 +56,7 @@ fn payslip(own: [PeriodPay], length: Length) -> Text {
   gross = Pay.sum(own.map(pay => pay.due()))
   rows.push(["Gross pay"] + time_cells(own.flat_map(pay => pay.days)) + pay_cells(gross))
 
-  terms = "Guaranteed ${own[0].rate} an hour, checked each {length.name}"
+  terms = "Guaranteed ${own[0].days[0].rate} an hour, checked each {length.name}"
   "Payslip for {own[0].picker}\n{terms}\n{columns(rows, 1)}"
 }
 

@@ -13,22 +13,28 @@ import ./workdays { Workday }
 pub type PeriodPay {
   pub readonly picker: Text,
   pub readonly period: Period,
-  pub readonly rate: HourlyRate,
   pub readonly days: List<Workday>,
   pub readonly top_up: Earnings,
 }
   // Nobody falls below the guarantee.
-  claim meets_guarantee(cents_earned(@days) + @top_up.units, @days, @rate)
+  claim meets_guarantee(cents_earned(@days) + @top_up.units, @days)
 
   // A top-up has no cent more than it needs.
-  claim @top_up == 0 or not meets_guarantee(cents_earned(@days) + @top_up.units - 1, @days, @rate)
+  claim @top_up == 0 or not meets_guarantee(cents_earned(@days) + @top_up.units - 1, @days)
 
 pub spec fn cents_earned(days: [Workday]) -> Int {
   days.sum(day => day.bin_pay.units) + days.sum(day => day.break_pay.units)
 }
 
-pub spec fn meets_guarantee(cents: Int, days: [Workday], rate: HourlyRate) -> Bool {
-  cents * 60 >= rate.units * days.sum(day => day.worked + day.break_minutes)
+pub spec fn meets_guarantee(cents: Int, days: [Workday]) -> Bool {
+  cents * 60 >= days.sum(day => day.rate.units * (day.worked + day.break_minutes))
+}
+
+// Each day's work and rest at that day's guarantee, added up exactly and then rounded up once.
+pub fn guaranteed(days: [Workday]) -> Money {
+  claim meets_guarantee(result.units, days) and not meets_guarantee(result.units - 1, days)
+
+  Money.units(days.sum(day => day.rate.units * day.paid_minutes()).ceil_div(60))
 }
 
 // Pay in its three parts, from either calculation.
@@ -54,13 +60,12 @@ pub fn Pay.sum(parts: [Pay]) -> Pay {
   }
 }
 
-fn PeriodPay.new(picker: Str, period: Period, days: [Workday], rate: HourlyRate) -> PeriodPay {
+fn PeriodPay.new(picker: Str, period: Period, days: [Workday]) -> PeriodPay {
   claim result.picker == picker and result.period == period
-  claim identical(result.days, days) and result.rate == rate
+  claim identical(result.days, days)
 
-  guaranteed: Money = money.wages(rate, days.sum(day => day.paid_minutes()))
-  top_up = max(guaranteed - earned(days).total(), 0)
-  PeriodPay { picker, period, rate, days: copy days, top_up }
+  top_up = max(guaranteed(days) - earned(days).total(), 0)
+  PeriodPay { picker, period, days: copy days, top_up }
 }
 
 fn earned(days: [Workday]) -> Pay {
@@ -71,7 +76,7 @@ fn earned(days: [Workday]) -> Pay {
 }
 
 pub fn PeriodPay.due(self) -> Pay {
-  claim meets_guarantee(result.cents(), @days, @rate)
+  claim meets_guarantee(result.cents(), @days)
   claim result.bins.units == @days.sum(day => day.bin_pay.units) and result.top_up == @top_up
   claim result.cents() == cents_earned(@days) + @top_up.units
 
@@ -91,15 +96,14 @@ pub spec fn cents_from_bins(pay: [PeriodPay]) -> Int {
 }
 
 // Returns the pay for each picker and period that `days` has, in the same order.
-fn by_period(days: [Workday], calendar: Calendar, rate: HourlyRate) -> List<PeriodPay> {
+fn by_period(days: [Workday], calendar: Calendar) -> List<PeriodPay> {
   // A period's top-up is worked out from all of that picker's days in it, and from no other day.
   // So a good period can't offset a poor one.
   claim every pay in result {
-    pay.rate == rate
-      and identical(
-        pay.days,
-        days.filter(day => (day.picker, calendar.period_of(day.date)) == (pay.picker, pay.period)),
-      )
+    identical(
+      pay.days,
+      days.filter(day => (day.picker, calendar.period_of(day.date)) == (pay.picker, pay.period)),
+    )
   }
 
   // No period is left unchecked, and none is paid twice.
@@ -128,7 +132,7 @@ fn by_period(days: [Workday], calendar: Calendar, rate: HourlyRate) -> List<Peri
   }
 
   groups = days.group_by(day => (day.picker, calendar.period_of(day.date)))
-  groups.entry_list().map(group => PeriodPay.new(group.key.0, group.key.1, group.value, rate))
+  groups.entry_list().map(group => PeriodPay.new(group.key.0, group.key.1, group.value))
 }
 
 // Returns everyone's pay, in order of picker and then of period.
@@ -149,17 +153,16 @@ pub fn from_records(
 
   claim has_no_period_twice(result)
 
-  // The guarantee is met at this rate, for every minute that the timesheet has in the period.
+  // The guarantee is met for every minute that the timesheet has in the period.
   claim every pay in result {
-    pay.rate == rate
-      and pay.days.sum(day => day.worked) == timesheet.minutes_in(
-        sheet.shifts.filter(
-          shift => (shift.picker, calendar.period_of(shift.date)) == (pay.picker, pay.period)
-        )
+    pay.days.sum(day => day.worked) == timesheet.minutes_in(
+      sheet.shifts.filter(
+        shift => (shift.picker, calendar.period_of(shift.date)) == (pay.picker, pay.period)
       )
+    )
   }
 
-  // A period has only its own days, each with its own shares and breaks.
+  // A period has only its own days, each with its own shares, breaks and guarantee.
   claim every pay in result {
     every day in pay.days {
       day.picker == pay.picker
@@ -178,7 +181,7 @@ pub fn from_records(
   claim cents_from_bins(result) == shared_bins.sum(shared => shared.bin.price.units)
 
   days = workdays.all(sheet, shared_bins, rate)
-  all_pay = by_period(days, calendar, rate)
+  all_pay = by_period(days, calendar)
   prove every pay in all_pay {
     pay.days.sum(day => day.worked) == timesheet.minutes_in(
       sheet.shifts.filter(

@@ -7,7 +7,7 @@ fn full_day(picker: Str, day: Int, bin_pay: Earnings) -> Workday {
 }
 
 fn top_ups(days: [Workday], length: Length) -> List<Text> {
-  by_period(days, Calendar { length, start: march(1) }, 24.00).map(pay => "{pay.top_up}")
+  by_period(days, Calendar { length, start: march(1) }).map(pay => "{pay.top_up}")
 }
 
 test "a top-up covers the breaks as well as the work" {
@@ -26,4 +26,15 @@ test "a good period never offsets a poor one" {
 test "one picker's good day doesn't offset another's poor one" {
   expect top_ups([full_day("Ana", 1, 900.00), full_day("Ben", 1, 100.00)], :week)
     == ["0.00", "84.00"]
+}
+
+test "a period guarantees each day at its own rate, and rounds up once" {
+  // A minute is worth 40.02 cents on the first day, and 45.02 on the second.
+  days = [
+    Workday.new("Ana", march(1), 1, 0, 0.00, 24.01),
+    Workday.new("Ana", march(2), 1, 0, 0.00, 27.01),
+  ]
+
+  expect top_ups(days, :day) == ["0.41", "0.46"]
+  expect top_ups(days, :week) == ["0.86"]
 }

@@ -13,6 +13,7 @@ import ./timesheet { Shift, Timesheet }
 pub type Workday {
   pub readonly picker: Text,
   pub readonly date: Date,
+  pub readonly rate: HourlyRate,  // the picker's guarantee on this date
   pub readonly worked: Minutes,
   pub readonly break_minutes: Minutes,
   pub readonly bin_pay: Earnings,
@@ -21,9 +22,9 @@ pub type Workday {
   // A minute of rest pays at least what a minute of that day's picking did.
   claim @break_pay.units * @worked >= @bin_pay.units * @break_minutes
 
-spec fn pays_for_breaks(cents: Int, day: Workday, rate: HourlyRate) -> Bool {
+spec fn pays_for_breaks(cents: Int, day: Workday) -> Bool {
   cents * day.worked >= day.bin_pay.units * day.break_minutes
-    and cents * 60 >= rate.units * day.break_minutes
+    and cents * 60 >= day.rate.units * day.break_minutes
 }
 
 pub fn Workday.new(
@@ -36,25 +37,27 @@ pub fn Workday.new(
 ) -> Workday {
   require worked > 0
   claim result.picker == picker and result.date == date and result.bin_pay == bin_pay
-  claim result.worked == worked and result.break_minutes == break_minutes
+  claim result.worked == worked and result.break_minutes == break_minutes and result.rate == rate
 
   // Breaks get the fewest cents that meet both the piece rate and the guarantee.
-  claim pays_for_breaks(result.break_pay.units, result, rate)
-  claim not pays_for_breaks(result.break_pay.units - 1, result, rate)
+  claim pays_for_breaks(result.break_pay.units, result)
+  claim not pays_for_breaks(result.break_pay.units - 1, result)
 
   at_piece_rate = Money.units((bin_pay.units * break_minutes).ceil_div(worked))
   break_pay = max(at_piece_rate, money.wages(rate, break_minutes))
-  Workday { picker, date, worked, break_minutes, bin_pay, break_pay }
+  Workday { picker, date, rate, worked, break_minutes, bin_pay, break_pay }
 }
 
 pub fn Workday.paid_minutes(self) -> Int { @worked + @break_minutes }
 
-// The day has every minute of these shifts, and the fewest cents that pay for its breaks.
+// The day has this guarantee, every minute of these shifts, and the fewest cents that pay for its
+// breaks.
 pub spec fn Workday.is_made_of(self, shifts: [Shift], rate: HourlyRate) -> Bool {
   shifts.size > 0
+    and @rate == rate
     and @worked == timesheet.minutes_in(shifts)
-    and pays_for_breaks(@break_pay.units, self, rate)
-    and not pays_for_breaks(@break_pay.units - 1, self, rate)
+    and pays_for_breaks(@break_pay.units, self)
+    and not pays_for_breaks(@break_pay.units - 1, self)
 }
 
 // `shifts` are one picker's on one day.
