@@ -1,7 +1,8 @@
 // Short ways to write records in tests. Days are those of March 2027, and the 1st is a Monday.
 import time { Date }
 import ./bins { Bin }
-import ./money { Price }
+import ./money { HourlyRate, Price }
+import ./rates { Row }
 import ./spans { Span }
 import ./timesheet { Shift }
 
@@ -34,4 +35,8 @@ pub fn bin(price: Price, crew: Str, day: Int, start: Int, end: Int) -> Bin {
     span: span(day, start, end),
     line: 0,
   }
+}
+
+pub fn rate(picker: Str, day: Int, dollars: HourlyRate) -> Row {
+  Row { picker, from: march(day), rate: dollars }
 }
