@@ -9,6 +9,7 @@ import ./comparisons { Comparison }
 import ./money { HourlyRate }
 import ./past_pay { Runs }
 import ./periods { Calendar, Length }
+import ./rates { Rates }
 import ./records
 import ./reports
 import ./sheets { Mistake }
@@ -92,7 +93,7 @@ fn Records.pay(self, terms: Terms) -> List<PeriodPay> {
     every day in pay.days { day.rate == terms.rate }
   }
 
-  top_ups.from_records(@sheet, @bins, terms.calendar(), terms.rate)
+  top_ups.from_records(@sheet, @bins, terms.calendar(), Rates.flat(terms.rate))
 }
 
 fn Records.older_runs(self, past: PastTerms) -> Runs {

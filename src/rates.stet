@@ -1,6 +1,7 @@
 // The hourly guarantee, which changes by date and by picker.
 import time { Date }
 import ./money { HourlyRate }
+import ./timesheet { Shift }
 
 // Stands in for a picker in the rows that set the general rate. No real name is blank.
 pub const everyone = ""
@@ -71,6 +72,10 @@ fn Rates.set_for(self, name: Str, date: Date) -> HourlyRate? {
 
 // Returns none if no general row has begun by this date.
 pub fn Rates.general(self, date: Date) -> HourlyRate? { @set_for(everyone, date) }
+
+pub spec fn Rates.cover(self, shifts: [Shift]) -> Bool {
+  every shift in shifts { @general(shift.date) is not none }
+}
 
 pub fn Rates.guarantee(self, picker: Str, date: Date) -> HourlyRate? {
   // Everyone has a guarantee once there's a general rate, and nobody can be put on less.

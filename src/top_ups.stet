@@ -3,9 +3,10 @@ part proofs/top_ups
 
 import ./bins { SharedBin }
 import ./breaks
-import ./money { Earnings, HourlyRate, Money }
+import ./money { Earnings, Money }
 import ./periods { Calendar, Period }
 import ./proofs/sums
+import ./rates { Rates }
 import ./timesheet { Timesheet }
 import ./workdays { Workday }
 
@@ -140,9 +141,10 @@ pub fn from_records(
   sheet: Timesheet,
   shared_bins: [SharedBin],
   calendar: Calendar,
-  rate: HourlyRate,
+  rates: Rates,
 ) -> List<PeriodPay> {
   proved require every shared in shared_bins { shared.follows(sheet.shifts) }
+  proved require rates.cover(sheet.shifts)
 
   // Every shift is in one of its picker's periods.
   claim every shift in sheet.shifts {
@@ -167,7 +169,7 @@ pub fn from_records(
     every day in pay.days {
       day.picker == pay.picker
         and calendar.period_of(day.date) == pay.period
-        and day.follows(sheet.shifts, shared_bins, rate)
+        and day.follows(sheet.shifts, shared_bins, rates)
     }
   }
 
@@ -180,7 +182,7 @@ pub fn from_records(
   // Between them, the pickers get the price of all the bins.
   claim cents_from_bins(result) == shared_bins.sum(shared => shared.bin.price.units)
 
-  days = workdays.all(sheet, shared_bins, rate)
+  days = workdays.all(sheet, shared_bins, rates)
   all_pay = by_period(days, calendar)
   prove every pay in all_pay {
     pay.days.sum(day => day.worked) == timesheet.minutes_in(
@@ -192,7 +194,6 @@ pub fn from_records(
     workdays.shifts_are_counted(
       days,
       sheet.shifts,
-      rate,
       day => (day.0, calendar.period_of(day.1)) == (pay.picker, pay.period),
     )
   }

@@ -6,6 +6,7 @@ import ./bins { Share, SharedBin }
 import ./breaks
 import ./money { Earnings, HourlyRate, Money }
 import ./proofs/sums
+import ./rates { Rates }
 import ./spans { Minutes }
 import ./timesheet { Shift, Timesheet }
 
@@ -50,11 +51,9 @@ pub fn Workday.new(
 
 pub fn Workday.paid_minutes(self) -> Int { @worked + @break_minutes }
 
-// The day has this guarantee, every minute of these shifts, and the fewest cents that pay for its
-// breaks.
-pub spec fn Workday.is_made_of(self, shifts: [Shift], rate: HourlyRate) -> Bool {
+// The day has every minute of these shifts, and the fewest cents that pay for its breaks.
+pub spec fn Workday.is_made_of(self, shifts: [Shift]) -> Bool {
   shifts.size > 0
-    and @rate == rate
     and @worked == timesheet.minutes_in(shifts)
     and pays_for_breaks(@break_pay.units, self)
     and not pays_for_breaks(@break_pay.units - 1, self)
@@ -70,7 +69,7 @@ fn from_shifts(
   require not shifts.is_empty()
   claim result.picker == shifts[0].picker and result.date == shifts[0].date
   claim result.break_minutes == break_minutes and result.bin_pay == bin_pay
-  claim result.is_made_of(shifts, rate)
+  claim result.is_made_of(shifts) and result.rate == rate
 
   worked = shifts.sum(shift => Int(shift.span.minutes()))
   Workday.new(shifts[0].picker, shifts[0].date, worked, break_minutes, bin_pay, rate)
@@ -125,14 +124,11 @@ spec fn has_no_day_twice(days: [Workday]) -> Bool {
   }
 }
 
-// The day has all of that picker's shifts, breaks and shares on its date, and no others.
-pub spec fn Workday.follows(
-  self,
-  shifts: [Shift],
-  shared_bins: [SharedBin],
-  rate: HourlyRate,
-) -> Bool {
-  @is_made_of(shifts.filter(shift => (shift.picker, shift.date) == (@picker, @date)), rate)
+// The day has all of that picker's shifts, breaks and shares on its date, and no others. Its rate
+// is their guarantee for that date.
+pub spec fn Workday.follows(self, shifts: [Shift], shared_bins: [SharedBin], rates: Rates) -> Bool {
+  @is_made_of(shifts.filter(shift => (shift.picker, shift.date) == (@picker, @date)))
+    and rates.guarantee(@picker, @date) == @rate
     and @break_minutes == breaks.rest_on((@picker, @date), shifts, shifts.size)
     and @bin_pay.units == cents_from_bins((@picker, @date), shared_bins)
 }
@@ -142,11 +138,12 @@ pub spec fn rest_for(picker: Str, days: [Workday]) -> Int {
 }
 
 // Returns every picker's days, in order of picker and then of date.
-pub fn all(sheet: Timesheet, shared_bins: [SharedBin], rate: HourlyRate) -> List<Workday> {
+pub fn all(sheet: Timesheet, shared_bins: [SharedBin], rates: Rates) -> List<Workday> {
   // A share from some other timesheet might have no day to be paid on.
   proved require every shared in shared_bins { shared.follows(sheet.shifts) }
+  proved require rates.cover(sheet.shifts)
   claim has_each_day_once(result, sheet.shifts)
-  claim every day in result { day.follows(sheet.shifts, shared_bins, rate) }
+  claim every day in result { day.follows(sheet.shifts, shared_bins, rates) }
 
   // No cent of a bin, and no minute of a shift, is lost or counted twice.
   claim result.sum(day => day.bin_pay.units)
@@ -155,7 +152,7 @@ pub fn all(sheet: Timesheet, shared_bins: [SharedBin], rate: HourlyRate) -> List
   }
 
   claim result.sum(day => day.worked) == timesheet.minutes_in(sheet.shifts) by {
-    shifts_are_counted(result, sheet.shifts, rate, _ => true)
+    shifts_are_counted(result, sheet.shifts, _ => true)
   }
 
   // Every break that a stretch of work earns is paid once, wherever midnight falls.
@@ -174,5 +171,8 @@ pub fn all(sheet: Timesheet, shared_bins: [SharedBin], rate: HourlyRate) -> List
   bin_pay = bin_pay_by_day(shared_bins)
   rest = breaks.rest_by_day(sheet)
   days = sheet.shifts.group_by(shift => (shift.picker, shift.date))
-  days.map((day, shifts) => from_shifts(shifts, rest[day], bin_pay.get(day) else 0, rate))
+  days.map((day, shifts) => {
+    rate = rates.guarantee(day.0, day.1) else panic("the rates cover every shift")
+    from_shifts(shifts, rest[day], bin_pay.get(day) else 0, rate)
+  })
 }

@@ -1,7 +1,7 @@
 import ./model { Season }
 import ./orchards { Roster, Turn }
 import ./records
-import ./samples { bin, march, shift }
+import ./samples { bin, march, rate, shift }
 
 test "breaks are paid at the piece rate, or at the guarantee if that's higher" {
   expect Workday.new("Ana", march(1), 400, 20, 300.00, 24.00).break_pay == 15.00
@@ -18,15 +18,26 @@ test "a day has the work in every crew, and its stretch includes the gaps" {
   ])
 
   shared = bins.share_all([bin(100.00, "A", 1, 420, 500), bin(60.00, "B", 1, 700, 800)], sheet)
-  days = all(sheet, shared, 24.00)
+  days = all(sheet, shared, Rates.flat(24.00))
   expect days.map(day => (day.date.day, day.worked, day.break_minutes))
     == [(1, 320, 20), (2, 60, 0)]
   expect days.map(day => "{day.bin_pay} {day.break_pay}") == ["160.00 10.00", "0.00 0.00"]
 }
 
+test "a break is paid at that picker's guarantee on its date" {
+  sheet = Timesheet.new([
+    shift("Ana", "A", 1, 420, 540),
+    shift("Ana", "A", 2, 420, 540),
+    shift("Ben", "A", 2, 420, 540),
+  ])
+
+  rows = [rate(rates.everyone, 1, 24.00), rate(rates.everyone, 2, 27.00), rate("Ben", 1, 30.00)]
+  expect all(sheet, [], Rates.new(rows)).map(day => "{day.break_pay}") == ["4.00", "4.50", "5.00"]
+}
+
 fn expect_breaks_as_modeled(roster: Roster) {
   orchard = roster.orchard()
-  days = all(records.read_timesheet(orchard.shifts_file()), [], 24.00)
+  days = all(records.read_timesheet(orchard.shifts_file()), [], Rates.flat(24.00))
   expect days.flat_map(day => List.filled(day.break_minutes / 10, day.date))
     == orchard.break_days(:ana).map(day => orchard.date(day))
 }

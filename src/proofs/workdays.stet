@@ -41,18 +41,10 @@ proof fn bins_are_paid_out(days: [Workday], shared_bins: [SharedBin], shifts: [S
 }
 
 // Any choice of days has just the minutes of the shifts on those days.
-pub proof fn shifts_are_counted(
-  days: [Workday],
-  shifts: [Shift],
-  rate: HourlyRate,
-  is_chosen: fn(Day) -> Bool,
-) {
+pub proof fn shifts_are_counted(days: [Workday], shifts: [Shift], is_chosen: fn(Day) -> Bool) {
   require has_each_day_once(days, shifts)
   require every day in days {
-    day.is_made_of(
-      shifts.filter(shift => (shift.picker, shift.date) == (day.picker, day.date)),
-      rate,
-    )
+    day.is_made_of(shifts.filter(shift => (shift.picker, shift.date) == (day.picker, day.date)))
   }
 
   claim days.filter(day => is_chosen((day.picker, day.date))).sum(day => day.worked)
