@@ -83,11 +83,6 @@ pub fn with_older(
   shared_bins: [SharedBin],
   calendar: Calendar,
 ) -> List<Comparison> {
-  // Both calculations have to use the same guarantee.
-  proved require every now in pay {
-    every day in now.days { day.rate == runs.rate }
-  }
-
   proved require calendar.start == runs.calendar.start
   proved require past_pay.are_for_work(runs.payments, sheet.shifts)
   proved require top_ups.has_no_period_twice(pay)

@@ -12,6 +12,7 @@ import ./periods { Calendar, Length }
 import ./rates { Rates }
 import ./records
 import ./reports
+import ./run_rates { RunRates }
 import ./sheets { Mistake }
 import ./timesheet { Timesheet }
 import ./top_ups { PeriodPay }
@@ -99,13 +100,15 @@ fn Records.pay(self, terms: Terms) -> List<PeriodPay> {
 fn Records.older_runs(self, past: PastTerms) -> Runs {
   // They have the user's rate and length, and start where checking periods of that length would.
   claim if succeeds {
-    result.rate == past.terms.rate
+    result.rates.follow(Rates.flat(past.terms.rate), @sheet.shifts)
+      and result.rates.calendar == result.calendar
       and result.calendar.length == past.older_period
       and result.calendar.start == past.terms.calendar().start
   }
 
   calendar = Calendar { ..past.terms.calendar(), length: past.older_period }
-  Runs.new(@sheet, @bins, calendar, past.terms.rate) catch e {
+  rates = Rates.flat(past.terms.rate)
+  Runs.new(@sheet, @bins, calendar, RunRates.new(rates, @sheet.shifts, calendar)) catch e {
     fail Failure.older_failed(e.message)
   }
 }

@@ -2,9 +2,10 @@
 import glue
 import time { Date }
 import ./bins { Bin, SharedBin }
-import ./money { HourlyRate, Money }
+import ./money { Money }
 import ./older { CrewTime, FullBin, Older, Paid }
 import ./periods { Calendar, Period }
+import ./run_rates { RunRates }
 import ./timesheet { Shift, Timesheet }
 import ./top_ups { Pay }
 
@@ -15,7 +16,7 @@ pub data Payment { picker: Text, date: Date, pay: Pay }
 // The older calculation, run once for each of a calendar's periods.
 pub type Runs {
   pub readonly calendar: Calendar,
-  pub readonly rate: HourlyRate,
+  pub readonly rates: RunRates,
   pub readonly payments: List<Payment>,
 }
 
@@ -95,9 +96,11 @@ pub fn Runs.new(
   sheet: Timesheet,
   shared_bins: [SharedBin],
   calendar: Calendar,
-  rate: HourlyRate,
+  rates: RunRates,
 ) -> Runs {
-  claim if succeeds { result.calendar == calendar and result.rate == rate }
+  claim if succeeds {
+    result.calendar == calendar and identical(result.rates, rates)
+  }
 
   // A picker has one payment for each run that they worked in, and no others.
   claim if succeeds { are_for_work(result.payments, sheet.shifts) }
@@ -126,7 +129,7 @@ pub fn Runs.new(
       any Older.pay_run(shifts, full_bins, asked_rate) returned answer {
         shifts == shifts_in(calendar.period_of(payment.date), sheet.shifts, calendar)
           and full_bins == bins_in(calendar.period_of(payment.date), shared_bins, calendar)
-          and asked_rate == rate
+          and asked_rate == rates.during(calendar.period_of(payment.date))
           and answer.get(payment.picker) is some(paid)
           and payment.pay == Pay { bins: paid.bins, breaks: paid.breaks, top_up: paid.top_up }
       }
@@ -139,12 +142,12 @@ pub fn Runs.new(
       any Older.pay_run(shifts, full_bins, asked_rate) returned answer {
         shifts == shifts_in(asked, sheet.shifts, calendar)
           and full_bins == bins_in(asked, shared_bins, calendar)
-          and asked_rate == rate
+          and asked_rate == rates.during(asked)
           and identical(answer, kept)
       }
     }
 
-    paid_by_period[period] = Older.pay_run(run.shifts, run.bins, rate)
+    paid_by_period[period] = Older.pay_run(run.shifts, run.bins, rates.during(period))
   }
 
   worked = sheet.shifts.group_by(shift => (shift.picker, calendar.period_of(shift.date)))
@@ -163,7 +166,7 @@ pub fn Runs.new(
     Payment { picker, date: shifts[0].date, pay }
   })
 
-  Runs { calendar, rate, payments }
+  Runs { calendar, rates, payments }
 }
 
 // Each period has its own bins and breaks. Only the last can have more than its own top-up, and a
@@ -231,7 +234,8 @@ pub fn Runs.within(
 
   if @calendar.length.days <= checking.length.days { return @payments }
 
-  alone = Runs.new(sheet, shared_bins, checking, @rate).payments
+  // A period's run of its own keeps the real run's rate.
+  alone = Runs.new(sheet, shared_bins, checking, @rates).payments
   by_run = alone.group_by(own => (own.picker, @calendar.period_of(own.date)))
   var parts = List<Payment>()
   for done, run in @payments {
