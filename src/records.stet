@@ -1,8 +1,9 @@
-// Reads the orchard's two files: the timesheet and the bins.
-import time
+// Reads the orchard's files: the timesheet, the bins and the rates.
+import time { Date }
 import ./bins { Bin, SharedBin }
 import ./money { Price }
 import ./older { Older }
+import ./rates { Rates, Row, everyone }
 import ./sheets { Mistake, Sheet, Spellings }
 import ./timesheet { Clash, Shift, Timesheet }
 
@@ -105,5 +106,42 @@ pub fn read_bins(text: Str, worked: Timesheet) -> List<SharedBin> {
 fn price_of(grade: Str, sheet: Sheet) -> Price {
   Older.bin_price(grade) catch older.UnknownGrade(unknown) {
     fail sheet.mistake("the grade {grade} has no price (these do: {unknown.known.join(", ")})")
+  }
+}
+
+// Its pickers are spelled as the timesheet spells them.
+pub fn read_rates(text: Str, worked: Timesheet) -> Rates {
+  var pickers = Spellings.new()
+  for own in timesheet.by_picker(worked.shifts) { _ = pickers.of(own[0].picker) }
+
+  var sheet = Sheet.open(text, ["from", "rate"])
+  var rows = List<Row>(), lines = Map<(Text, Date), Int>()
+  while sheet.next() {
+    picker: Text = if sheet.is_blank("picker") {
+      everyone
+    } else {
+      pickers.of(sheet.text("picker"))
+    }
+
+    from = sheet.date("from")
+    if lines.get((picker, from)) is some(first_line) {
+      whose: Text = if picker == everyone { "a general rate" } else { "a rate for {picker}" }
+      fail sheet.mistake("there's already {whose} from {from} (line {first_line})")
+    }
+
+    lines[(picker, from)] = sheet.line()
+    rows.push(Row { picker, from, rate: sheet.rate("rate") })
+  }
+
+  Rates.new(rows)
+}
+
+// Fails with the timesheet's first line whose date has no general rate yet.
+pub fn check_covered(worked: Timesheet, rates: Rates) {
+  claim succeeds == rates.cover(worked.shifts)
+
+  uncovered = worked.shifts.filter(shift => rates.general(shift.date) is none)
+  if uncovered.min_by(shift => shift.line) is some(first) {
+    fail Mistake { line: first.line, message: "there's no general rate yet on {first.date}" }
   }
 }

@@ -1,5 +1,5 @@
 import csv
-import time { Date }
+import ./samples { rate }
 
 const shifts = """
   picker,crew,date,start,end
@@ -203,4 +203,65 @@ test "a real note may have several lines" {
   note = each("sick,\n2027-03-02", "hat, gloves, bag,\nladder, clippers, water, lunch")
   text = "picker,crew,date,start,end,note\nAna,North,2027-03-01,07:00,12:00,\"{note}\""
   expect read_timesheet(text).shifts.size == 1
+}
+
+fn rates_from(rows: Str) -> Rates {
+  read_rates("from,rate,picker\n{rows}", read_timesheet(shifts))
+}
+
+test "rates are read as the other files are, with the timesheet's spellings" {
+  text = """
+    Note, PICKER ,Rate,From
+    leader, ANA\u{200b} , 26.35 ,2027-03-02
+    ,,,
+    ,\u{200b},24,2027-03-02
+    ,,23.95,2027-03-01
+    """
+
+  expect read_rates(text, read_timesheet(shifts)).rows
+    == [rate(everyone, 1, 23.95), rate(everyone, 2, 24.00), rate("Ana", 2, 26.35)]
+}
+
+test "rates need the columns from and rate, but not picker" {
+  worked = read_timesheet(shifts)
+  expect read_rates("from,rate\n2027-03-01,24", worked).rows == [rate(everyone, 1, 24.00)]
+  expect read_rates("date,rate", worked) fails Mistake {
+    line: 1,
+    message: "there's no column named from",
+  }
+
+  expect read_rates("from,pay", worked) fails Mistake {
+    line: 1,
+    message: "there's no column named rate",
+  }
+}
+
+test "a row of rates can't have a bad or blank date or rate" {
+  (row, message) = each(
+    (",24,", "from is blank"),
+    ("1/3/27,24,", `from should be a date such as 2027-03-01, but is "1/3/27"`),
+    ("2027-03-01,,Ana", "rate is blank"),
+    ("2027-03-01,0,", `rate should be dollars an hour such as 23.95, but is "0"`),
+    ("2027-03-01,24,A\u{1b}na", "picker has a control character in it"),
+  )
+  expect rates_from(row) fails Mistake { line: 2, message: message }
+}
+
+test "nobody has two rates from one date, even if they agree" {
+  rows = "2027-03-01,24,\n2027-03-01,26,Ana\n2027-03-01,26,Kai"
+  (picker, whose, first_line) =
+    each(("", "a general rate", 2), ("ana", "a rate for Ana", 3), ("KAI", "a rate for Kai", 4))
+  expect rates_from("{rows}\n2027-03-01,26,{picker}") fails Mistake {
+    line: 5,
+    message: "there's already {whose} from 2027-03-01 (line {first_line})",
+  }
+}
+
+test "the first line with no general rate is refused, even if its picker has their own" {
+  worked = read_timesheet("{shifts}\nAbe,North,2027-02-01,07:00,08:00")
+  check_covered(worked, rates_from("2027-02-01,24,"))
+  expect check_covered(worked, rates_from("2027-03-02,24,\n2027-01-01,26,Ana")) fails Mistake {
+    line: 2,
+    message: "there's no general rate yet on 2027-03-01",
+  }
 }

@@ -1,9 +1,10 @@
-// Reads the names, dates and times in a CSV file, and says which line a mistake is on.
+// Reads the names, dates, times and rates in a CSV file, and says which line a mistake is on.
 import csv
 import time { Date, TimeOfDay }
 import tzdata
 import unicode
 import zone { LocalTime, Zone }
+import ./money { HourlyRate, Money }
 import ./spans { Minute, Span }
 
 pub data Mistake { line: Int, message: Text }
@@ -103,6 +104,9 @@ pub fn Sheet.line(self) -> Int { @reader.line }
 
 pub fn Sheet.mistake(self, message: Str) -> Mistake { Mistake { line: @line(), message } }
 
+// A column that the file doesn't have is blank too.
+pub fn Sheet.is_blank(self, column: Str) -> Bool { looks_blank(@reader.get(column) else "") }
+
 pub fn Sheet.text(self, column: Str) -> Text {
   text = unicode.trim(@reader.get(column) else "")
   if looks_blank(text) { fail @mistake("{column} is blank") }
@@ -118,6 +122,12 @@ pub fn Sheet.date(self, column: Str) -> Date {
   text = @text(column)
   if Date.parse(text) is some(date) and 0 < date.year < 9999 { return date }
   fail @mistake("{column} should be a date such as 2027-03-01, but is \"{text}\"")
+}
+
+pub fn Sheet.rate(self, column: Str) -> HourlyRate {
+  text = @text(column)
+  if Money.read(text) is some(amount) and HourlyRate.of(amount) is some(rate) { return rate }
+  fail @mistake("{column} should be dollars an hour such as 23.95, but is \"{text}\"")
 }
 
 // Reads the column end_date, which is only needed for a row that ends on a later day.
