@@ -1,4 +1,4 @@
-// The command line: reads the two files, and prints one report.
+// The command line: reads the files, and prints one report.
 import cli
 import glue
 import io
@@ -18,7 +18,8 @@ import ./timesheet { Timesheet }
 import ./top_ups { PeriodPay }
 
 // Works out orchard pickers' pay from two CSV files. SHIFTS has the columns picker, crew, date,
-// start and end. BINS has bin, grade, crew, date, start and end, and may have end_date.
+// start and end. BINS has bin, grade, crew, date, start and end, and may have end_date. A file of
+// rates has from and rate, and may have picker.
 type Command =
   | payslips(shifts: cli.File, bins: cli.File, Terms)  // print each picker's payslip
   // compare with the older calculation
@@ -28,10 +29,13 @@ type Command =
   | shares(shifts: cli.File, bins: cli.File)  // show how each bin is shared
 
 data Terms {
-  rate: HourlyRate,       // the guaranteed dollars an hour
+  rate: HourlyRate?,      // the guaranteed dollars an hour
+  rates: cli.File?,       // in place of --rate, a file of guarantees by date and picker
   period: Length = :day,  // the checking period
   period_start: Date?,    // the first day of any one period (weeks otherwise start on Monday)
-} where period != :fortnight or period_start is not none, "a fortnight needs --period-start"
+}
+  where (rate is none) != (rates is none), "give either --rate or --rates, but not both",
+    period != :fortnight or period_start is not none, "a fortnight needs --period-start"
 
 data PastTerms {
   terms: Terms,
@@ -43,7 +47,10 @@ data PastTerms {
 Command is cli.Cli
 
 Terms is cli.Cli {
-  rate as "--rate DOLLARS", period as "--period", period_start as "--period-start DATE"
+  rate as "--rate DOLLARS",
+  rates as "--rates FILE",
+  period as "--period",
+  period_start as "--period-start DATE"
 }
 
 PastTerms is cli.Cli { older_period as "--older-period" }
@@ -68,6 +75,10 @@ fn Failure.report(self) -> u8 {
   io.report(u8(exit_code), "pickers: {system.unquoted_line(message)}")
 }
 
+fn wrong_record(file: cli.File, mistake: Mistake) -> Failure {
+  :wrong_record("{file.text()}:{mistake.line}: {mistake.message}")
+}
+
 type Records { sheet: Timesheet, bins: List<SharedBin> }
   claim every shared in @bins { shared.follows(@sheet.shifts) }
 
@@ -75,8 +86,7 @@ fn read_file<T: Owned>(file: cli.File, parse: fn(Str) -> T fails Mistake | glue.
   text = io.read_text(file.path()) catch e { fail Failure.read_failed(e.unquoted()) }
   parse(text) catch e {
     match e {
-      Mistake(mistake) =>
-        fail Failure.wrong_record("{file.text()}:{mistake.line}: {mistake.message}")
+      Mistake(mistake) => fail wrong_record(file, mistake)
       glue.LibraryError(problem) => fail Failure.older_failed(problem.message)
     }
   }
@@ -88,57 +98,85 @@ fn read_records(shifts_file: cli.File, bins_file: cli.File) -> Records {
   Records { sheet, bins: shared_bins }
 }
 
-fn Records.pay(self, terms: Terms) -> List<PeriodPay> {
-  // The guarantee is the one that the user gave.
-  claim every pay in result {
-    every day in pay.days { day.rate == terms.rate }
-  }
+fn Records.read_rates(self, terms: Terms, shifts_file: cli.File) -> Rates {
+  claim if succeeds { result.cover(@sheet.shifts) }
+  claim if terms.rate is some(rate) { succeeds and result == Rates.flat(rate) }
 
-  top_ups.from_records(@sheet, @bins, terms.calendar(), Rates.flat(terms.rate))
+  if terms.rate is some(rate) { return Rates.flat(rate) }
+
+  file = terms.rates else never
+  rates = read_file(file, text => records.read_rates(text, @sheet))
+  records.check_covered(@sheet, rates) catch mistake { fail wrong_record(shifts_file, mistake) }
+  rates
 }
 
-fn Records.older_runs(self, past: PastTerms) -> Runs {
-  // They have the user's rate and length, and start where checking periods of that length would.
+fn Records.pay(self, terms: Terms, rates: Rates) -> List<PeriodPay> {
+  proved require rates.cover(@sheet.shifts)
+
+  // The guarantees are the ones that the user gave.
+  claim every pay in result {
+    every day in pay.days { rates.guarantee(pay.picker, day.date) == day.rate }
+  }
+
+  top_ups.from_records(@sheet, @bins, terms.calendar(), rates)
+}
+
+fn Records.older_runs(self, past: PastTerms, rates: Rates) -> Runs {
+  proved require rates.cover(@sheet.shifts)
+
+  // They have the user's rates and length, and start where checking periods of that length would.
   claim if succeeds {
-    result.rates.follow(Rates.flat(past.terms.rate), @sheet.shifts)
+    result.rates.follow(rates, @sheet.shifts)
       and result.rates.calendar == result.calendar
       and result.calendar.length == past.older_period
       and result.calendar.start == past.terms.calendar().start
   }
 
   calendar = Calendar { ..past.terms.calendar(), length: past.older_period }
-  rates = Rates.flat(past.terms.rate)
   Runs.new(@sheet, @bins, calendar, RunRates.new(rates, @sheet.shifts, calendar)) catch e {
     fail Failure.older_failed(e.message)
   }
 }
 
-fn Records.compared(self, past: PastTerms) -> List<Comparison> {
+fn Records.compared(self, past: PastTerms, rates: Rates) -> List<Comparison> {
+  proved require rates.cover(@sheet.shifts)
+
   // Whatever the checking period, a picker is taken to have had just what the older runs paid them.
   claim if succeeds {
-    any Records.older_runs(_, asked) returned runs {
-      asked == past and every picker: Text {
+    any Records.older_runs(_, asked, asked_rates) returned runs {
+      asked == past and asked_rates == rates and every picker: Text {
         comparisons.cents_paid(picker, result) == past_pay.cents_for(picker, runs.payments)
       }
     }
   }
 
-  runs = @older_runs(past)
-  comparisons.with_older(@pay(past.terms), runs, @sheet, @bins, past.terms.calendar()) catch e {
+  runs = @older_runs(past, rates)
+  comparisons.with_older(
+    @pay(past.terms, rates),
+    runs,
+    @sheet,
+    @bins,
+    past.terms.calendar(),
+  ) catch e {
     fail Failure.older_failed(e.message)
   }
 }
 
 fn run(command: Command) {
   report = match command {
-    :payslips(shifts, bins_file, terms) =>
-      reports.payslips(read_records(shifts, bins_file).pay(terms), terms.period)
+    :payslips(shifts, bins_file, terms) => {
+      season = read_records(shifts, bins_file)
+      reports.payslips(season.pay(terms, season.read_rates(terms, shifts)), terms.period)
+    }
     :compare(shifts, bins_file, past) => {
       season = read_records(shifts, bins_file)
-      reports.comparison(season.pay(past.terms), season.older_runs(past))
+      rates = season.read_rates(past.terms, shifts)
+      reports.comparison(season.pay(past.terms, rates), season.older_runs(past, rates))
     }
-    :shortfalls(shifts, bins_file, past) =>
-      reports.shortfalls(read_records(shifts, bins_file).compared(past))
+    :shortfalls(shifts, bins_file, past) => {
+      season = read_records(shifts, bins_file)
+      reports.shortfalls(season.compared(past, season.read_rates(past.terms, shifts)))
+    }
     :shares(shifts, bins_file) => reports.shares(read_records(shifts, bins_file).bins)
   }
 

@@ -270,6 +270,227 @@ test "breaks go by stretch of work, across midnight and short gaps" with scenari
   })
 }
 
+test "a week across a rise is checked as one period" with scenarios {
+  rate_rows = """
+    from,rate
+    2027-04-01,24.5
+    2027-03-01,23.95
+    """
+
+  report = """
+    Payslip for Ana
+    Guaranteed $23.95 an hour, then $24.50 from 2027-04-01, checked each week
+    Date                      Worked  Rest   Bins  Breaks  Top-up   Total
+      2027-03-31                3:00  0:10  52.00    4.00
+      2027-04-01                3:00  0:10  25.00    4.09
+    2027-03-29 to 2027-04-04    6:00  0:20  77.00    8.09   68.34  153.43
+    Gross pay                   6:00  0:20  77.00    8.09   68.34  153.43
+
+    Payslip for Ben
+    Guaranteed $24.50 an hour, checked each week
+    Date                      Worked  Rest  Bins  Breaks  Top-up  Total
+      2027-04-02                1:00  0:00  0.00    0.00
+    2027-03-29 to 2027-04-04    1:00  0:00  0.00    0.00   24.50  24.50
+    Gross pay                   1:00  0:00  0.00    0.00   24.50  24.50
+    """
+
+  with_tool(() => {
+    write_records(
+      ["Ana,N,2027-03-31,7:00,10:00", "Ana,N,2027-04-01,7:00,10:00", "Ben,S,2027-04-02,7:00,8:00"],
+      ["1,premium,N,2027-03-31,7:00,10:00,", "2,juice,N,2027-04-01,7:00,10:00,"],
+    )
+    write_file("rates", rate_rows)
+    expect_report("payslips shifts bins --rates rates --period week", report)
+  })
+}
+
+test "a payslip gives each change in that picker's guarantee, by the dates that they worked"
+    with scenarios {
+  rate_rows = """
+    From,Rate,Picker,Note
+    2027-03-01,23.95,,
+    2027-04-01,24.50,,minimum wage
+    2027-03-01,26.35,ANA,crew leader
+    2027-04-05,25,ana,
+    2027-03-01,24,Ben,
+    2027-04-06,27,Ben,
+    2027-03-01,30,Kai,
+    """
+
+  report = """
+    Payslip for Ana
+    Guaranteed $26.35 an hour, then $25.00 from 2027-04-06, checked each day
+    Date        Worked  Rest   Bins  Breaks  Top-up   Total
+    2027-03-31    2:00  0:10  17.34    4.40   35.36   57.10
+    2027-04-02    2:00  0:10  22.75    4.40   29.95   57.10
+    2027-04-06    2:00  0:10   0.00    4.17   50.00   54.17
+    Gross pay     6:00  0:30  40.09   12.97  115.31  168.37
+
+    Payslip for Ben
+    Guaranteed $24.00 an hour, then $24.50 from 2027-04-02, then $27.00 from 2027-04-06, checked each day
+    Date        Worked  Rest   Bins  Breaks  Top-up   Total
+    2027-03-31    2:00  0:10  17.33    4.00   30.67   52.00
+    2027-04-02    2:00  0:10  22.75    4.09   26.25   53.09
+    2027-04-06    2:00  0:10   0.00    4.50   54.00   58.50
+    Gross pay     6:00  0:30  40.08   12.59  110.92  163.59
+
+    Payslip for Cai
+    Guaranteed $23.95 an hour, checked each day
+    Date        Worked  Rest   Bins  Breaks  Top-up  Total
+    2027-03-31    2:00  0:10  17.33    4.00   30.57  51.90
+    Gross pay     2:00  0:10  17.33    4.00   30.57  51.90
+    """
+
+  with_tool(() => {
+    write_records(
+      [
+        "Ana,N,2027-03-31,7:00,9:00", "Ben,N,2027-03-31,7:00,9:00", "Cai,N,2027-03-31,7:00,9:00",
+        "Ana,N,2027-04-02,7:00,9:00", "Ben,N,2027-04-02,7:00,9:00", "Ana,N,2027-04-06,7:00,9:00",
+        "Ben,N,2027-04-06,7:00,9:00",
+      ],
+      ["1,premium,N,2027-03-31,7:00,9:00,", "2,export,N,2027-04-02,7:00,9:00,"],
+    )
+    write_file("rates", rate_rows)
+    expect_report("payslips shifts bins --rates rates", report)
+  })
+}
+
+test "a night across a rise has each date's work and breaks at that date's guarantee"
+    with scenarios {
+  rate_rows = """
+    from,rate,picker
+    2027-03-01,24.00,
+    2027-04-01,30.00,
+    """
+
+  report = """
+    Payslip for Ana
+    Guaranteed $24.00 an hour, then $30.00 from 2027-04-01, checked each week
+    Date                      Worked  Rest   Bins  Breaks  Top-up  Total
+      2027-03-31                1:30  0:00  13.00    0.00
+      2027-04-01                1:30  0:10  13.00    5.00
+    2027-03-29 to 2027-04-04    3:00  0:10  26.00    5.00   55.00  86.00
+    Gross pay                   3:00  0:10  26.00    5.00   55.00  86.00
+
+    Payslip for Ben
+    Guaranteed $24.00 an hour, then $30.00 from 2027-04-01, checked each week
+    Date                      Worked  Rest   Bins  Breaks  Top-up  Total
+      2027-03-31                2:00  0:10  17.33    4.00
+      2027-04-01                1:00  0:00   8.67    0.00
+    2027-03-29 to 2027-04-04    3:00  0:10  26.00    4.00   52.00  82.00
+    Gross pay                   3:00  0:10  26.00    4.00   52.00  82.00
+    """
+
+  with_tool(() => {
+    write_records(
+      [
+        "Ana,N,2027-03-31,22:30,24:00", "Ana,N,2027-04-01,0:00,1:30",
+        "Ben,N,2027-03-31,22:00,24:00", "Ben,N,2027-04-01,0:00,1:00",
+      ],
+      ["1,premium,N,2027-03-31,22:00,1:30,2027-04-01"],
+    )
+    write_file("rates", rate_rows)
+    expect_report("payslips shifts bins --rates rates --period week", report)
+  })
+}
+
+// The general rate rises on a Thursday, and Cai has a higher one.
+fn write_rise_in_mid_week() {
+  write_records(
+    [
+      "Ana,N,2027-03-31,7:00,8:00", "Ana,N,2027-04-01,7:00,8:00", "Ben,N,2027-04-02,7:00,11:00",
+      "Ana,N,2027-04-05,7:00,8:00", "Cai,N,2027-04-05,7:00,8:00",
+    ],
+    ["1,juice,N,2027-04-02,7:00,11:00,"],
+  )
+  write_file(
+    "rates",
+    "from,rate,picker\n2027-03-31,24.00,\n2027-04-01,27.00,\n2027-03-31,30.00,Cai\n",
+  )
+}
+
+test "a rise in mid run, or a higher contract, shows as a shortfall" with scenarios {
+  report = """
+    Picker    Period       Paid     Due   Owed  Below guarantee
+    Ana       2027-04-01  24.00   27.00   3.00             3.00
+    Ana       total                       3.00             3.00
+    Ben       2027-04-02  96.00  112.50  16.50            16.50
+    Ben       total                      16.50            16.50
+    Cai       2027-04-05  27.00   30.00   3.00             3.00
+    Cai       total                       3.00             3.00
+    Everyone  total                      22.50            22.50
+    """
+
+  with_tool(() => {
+    write_rise_in_mid_week()
+    expect_report("shortfalls shifts bins --rates rates", report)
+  })
+}
+
+test "daily older runs each have their own day's general rate" with scenarios {
+  report = """
+    Picker           Bins  Breaks  Top-up   Total
+    Ana     older    0.00    0.00   78.00   78.00
+            new      0.00    0.00   78.00   78.00
+            change   0.00    0.00    0.00    0.00
+    Ben     older   25.00    4.50   78.50  108.00
+            new     25.00    4.50   83.00  112.50
+            change   0.00    0.00    4.50    4.50
+    Cai     older    0.00    0.00   27.00   27.00
+            new      0.00    0.00   30.00   30.00
+            change   0.00    0.00    3.00    3.00
+    """
+
+  with_tool(() => {
+    write_rise_in_mid_week()
+    expect_report("compare shifts bins --rates rates --period week --older-period day", report)
+  })
+}
+
+test "a mistake about rates names the file that it's in" with scenarios {
+  command = "{each("payslips", "compare", "shortfalls")} shifts bins --rates rates"
+  with_tool(() => {
+    write_records(["Ana,N,2027-04-01,7:00,8:00", "Ana,N,2027-03-31,7:00,8:00"], [])
+    expect_failure(command, 2, "rates: no such file or folder")
+
+    write_file("rates", "from,rate,picker\n2027-04-01,24.50,\n2027-03-01,26.35,Ana")
+    expect_failure(command, 1, "shifts:3: there's no general rate yet on 2027-03-31")
+
+    write_file(
+      "rates",
+      "from,rate,picker\n2027-03-01,23.95,\n2027-04-01,26.35,Ana\n2027-04-01,26.95,ana",
+    )
+    expect_failure(command, 1, "rates:4: there's already a rate for Ana from 2027-04-01 (line 3)")
+  })
+}
+
+test "just one of --rate and --rates has to be given" with scenarios {
+  command = "{each("payslips", "compare", "shortfalls")} shifts bins"
+  with_tool(() => {
+    write_file("rates", "from,rate,picker\n2027-03-01,23.95,")
+    expect_failure(
+      "{command} {each("", "--rate 24 --rates rates")}",
+      2,
+      "give either --rate or --rates, but not both (see --help)",
+    )
+  })
+}
+
+test "a file's rate is anything that --rate accepts" with scenarios {
+  good = ["24", "+24", "024", "24.", ".5", "24.500", "2.4e1", "0.01", "1000000"]
+  bad = ["0", "-24", "23.955", "1000000.01", "1e30", "$24", "1_000", "NaN"]
+  with_tool(() => {
+    for rate in good[..] + bad {
+      write_file("rates", "from,rate\n2027-03-01,{rate}")
+      by_option = run_command("payslips shifts bins --rate={rate}")
+      by_file = run_command("payslips shifts bins --rates rates")
+      expect by_file.stdout == by_option.stdout
+      expect (by_option.exit_code, by_file.exit_code)
+        == if good.has(rate) { (0, 0) } else { (2, 1) }
+    }
+  })
+}
+
 test "terms that are missing or make no sense are refused" with scenarios {
   terms = each(
     "",

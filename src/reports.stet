@@ -53,11 +53,19 @@ fn payslip(own: [PeriodPay], length: Length) -> Text {
     rows.push(["{pay.period}"] + time_cells(pay.days) + pay_cells(pay.due()))
   }
 
+  days = own.flat_map(pay => pay.days)
   gross = Pay.sum(own.map(pay => pay.due()))
-  rows.push(["Gross pay"] + time_cells(own.flat_map(pay => pay.days)) + pay_cells(gross))
+  rows.push(["Gross pay"] + time_cells(days) + pay_cells(gross))
 
-  terms = "Guaranteed ${own[0].days[0].rate} an hour, checked each {length.name}"
+  terms = "Guaranteed {guarantees(days)}, checked each {length.name}"
   "Payslip for {own[0].picker}\n{terms}\n{columns(rows, 1)}"
+}
+
+// The first day's guarantee, and then each change.
+fn guarantees(days: [Workday]) -> Text {
+  changes =
+    days.chunks_by(day => day.rate)[1..].map(run => ", then ${run[0].rate} from {run[0].date}")
+  "${days[0].rate} an hour{changes.join("")}"
 }
 
 fn time_cells(days: [Workday]) -> List<Text> {
