@@ -107,6 +107,12 @@ fn Records.read_rates(self, terms: Terms, shifts_file: cli.File) -> Rates {
   file = terms.rates else never
   rates = read_file(file, text => records.read_rates(text, @sheet))
   records.check_covered(@sheet, rates) catch mistake { fail wrong_record(shifts_file, mistake) }
+
+  // One file serves the whole season, so this is no mistake, though it may be a misspelling.
+  for picker in rates.pickers_without_shifts(@sheet.shifts) {
+    io.print_error("pickers: {file.text()}: {picker} has a rate, but no shifts")
+  }
+
   rates
 }
 

@@ -351,7 +351,10 @@ test "a payslip gives each change in that picker's guarantee, by the dates that 
       ["1,premium,N,2027-03-31,7:00,9:00,", "2,export,N,2027-04-02,7:00,9:00,"],
     )
     write_file("rates", rate_rows)
-    expect_report("payslips shifts bins --rates rates", report)
+    expect run_command("payslips shifts bins --rates rates") == CommandResult {
+      stdout: "{report}\n",
+      stderr: "pickers: rates: Kai has a rate, but no shifts\n",
+    }
   })
 }
 
@@ -444,6 +447,28 @@ test "daily older runs each have their own day's general rate" with scenarios {
   with_tool(() => {
     write_rise_in_mid_week()
     expect_report("compare shifts bins --rates rates --period week --older-period day", report)
+  })
+}
+
+test "a picker who has rates but no shifts is named once, and changes nothing" with scenarios {
+  command = "{each("payslips", "compare", "shortfalls")} shifts bins"
+  rate_rows = """
+    from,rate,picker
+    2027-03-01,24,
+    2027-03-01,30,Kai
+    2027-03-02,31,KAI
+    2027-03-01,20,BEN
+    2027-09-01,30,Anna
+    """
+
+  with_tool(() => {
+    write_file("rates", rate_rows)
+    expect run_command("{command} --rates rates") == CommandResult {
+      stdout: run_command("{command} --rate 24").stdout,
+      stderr: ["Anna", "Kai"]
+        .map(name => "pickers: rates: {name} has a rate, but no shifts\n")
+        .join(""),
+    }
   })
 }
 

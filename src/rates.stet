@@ -98,3 +98,10 @@ pub fn Rates.guarantee(self, picker: Str, date: Date) -> HourlyRate? {
   general = try @general(date)
   if @set_for(picker, date) is some(own) { max(general, own) } else { general }
 }
+
+// Returns each of them once, in order of name.
+pub fn Rates.pickers_without_shifts(self, shifts: [Shift]) -> List<Text> {
+  worked = Set.of(shifts.map(shift => shift.picker))
+  named = Set.of(@rows.map(row => row.picker))
+  named.keys().filter(picker => picker != everyone and not worked.has(picker))
+}
