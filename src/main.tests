@@ -4,7 +4,7 @@ import server/scenarios { CommandResult, run_command, start_command, write_file 
 import ./model { clock, dollars }
 import ./money { HourlyRate, Price }
 import ./older { CrewTime, FullBin, Older, Paid }
-import ./orchards { Plan }
+import ./orchards { NewRate, Plan }
 import ./samples { march }
 
 const shifts = """
@@ -631,14 +631,15 @@ fn expected_reports(
   runs: [List<Int>],
 ) -> [Text; 3] {
   shares = orchard.bins.flat_map(bin => orchard.shares(bin))
+  all_days = periods.flat_map(days => days)
   var payslips = "", compare = "Picker Bins Breaks Top-up Total ", shortfalls = ""
   var all_owed = 0, all_below = 0
   for picker in model.Picker.all {
     break_days = orchard.break_days(picker)
-    whole = orchard.slip(shares, break_days, picker, periods.flat_map(days => days))
+    whole = orchard.slip(shares, break_days, picker, all_days)
     if whole.worked == 0 { continue }
 
-    payslips.add("Payslip for {picker.name} Guaranteed ${dollars(orchard.rate)} an hour, ")
+    payslips.add("Payslip for {picker.name} Guaranteed {orchard.guarantees(picker, all_days)}, ")
     payslips.add("checked each {period} Date Worked Rest Bins Breaks Top-up Total ")
     paid_by_period = orchard.paid(picker, periods, runs)
     var now = [0; 3], owed = 0, below = 0
@@ -670,7 +671,7 @@ fn expected_reports(
     }
 
     payslips.add("Gross pay {times(whole)} {amounts(now)} ")
-    run_pay = runs.map(run => orchard.older_run(picker, run))
+    run_pay = runs.map(run => orchard.older_run(picker, run, orchard.older_rate(run)))
     before = [0, 1, 2].map(part => run_pay.sum(pay => pay[part]))
     change = [0, 1, 2].map(part => now[part] - before[part])
     compare.add(
@@ -689,9 +690,19 @@ fn expected_reports(
   [payslips, compare, "Picker Period Paid Due Owed Below guarantee {shortfalls}{total}"]
 }
 
-fn expect_words(arguments: Str, report: Str) {
+fn expected_warnings(orchard: model.Orchard) -> Text {
+  absent = model.Picker.all.filter(
+    picker => orchard.changes.any(change => change.picker == picker)
+      and not orchard.shifts.any(shift => shift.picker == picker)
+  )
+  absent
+    .map(picker => "pickers: rates: {picker.name.upper_ascii()} has a rate, but no shifts\n")
+    .join("")
+}
+
+fn expect_words(arguments: Str, report: Str, warnings: Str = "") {
   result = run_command(arguments)
-  expect result.stderr == "" and result.exit_code == 0
+  expect result.stderr == warnings and result.exit_code == 0
   expect result.stdout.words().list().join(" ") == report.trim()
 }
 
@@ -704,7 +715,13 @@ table days_in(length: Length) -> Int {
 // With no `start`, periods begin on the Monday after the season's Sunday.
 fn expect_as_modeled(orchard: model.Orchard, length: Length, older: Length, start: Int?) {
   first_day = start else (orchard.sunday + 1)
-  var terms = "--rate {dollars(orchard.rate)} --period {length.name}"
+  guarantee: Text = if orchard.changes.is_empty() {
+    "--rate {dollars(orchard.rate)}"
+  } else {
+    "--rates rates"
+  }
+
+  var terms = "{guarantee} --period {length.name}"
   if start is not none or length == :fortnight or older == :fortnight {
     terms.add(" --period-start {orchard.date(first_day)}")
   }
@@ -712,13 +729,19 @@ fn expect_as_modeled(orchard: model.Orchard, length: Length, older: Length, star
   periods = orchard.periods(days_in(length), first_day)
   runs = orchard.periods(days_in(older), first_day)
   expected = expected_reports(orchard, length.name, periods, runs)
+  warnings = expected_warnings(orchard)
   with_tool(() => {
     write_file("shifts", orchard.shifts_file())
     write_file("bins", orchard.bins_file())
+    write_file("rates", orchard.rates_file())
     expect_words("shares shifts bins", expected_shares(orchard))
-    expect_words("payslips shifts bins {terms}", expected[0])
-    expect_words("compare shifts bins {terms} --older-period {older.name}", expected[1])
-    expect_words("shortfalls shifts bins {terms} --older-period {older.name}", expected[2])
+    expect_words("payslips shifts bins {terms}", expected[0], warnings)
+    expect_words("compare shifts bins {terms} --older-period {older.name}", expected[1], warnings)
+    expect_words(
+      "shortfalls shifts bins {terms} --older-period {older.name}",
+      expected[2],
+      warnings,
+    )
   })
 }
 
@@ -737,6 +760,23 @@ test "they match it across a fortnight's end and a change of the clocks" with sc
     expect orchard.bins.any(bin => bin.start < minute < bin.end and orchard.shares(bin).size > 1)
   }
 
+  expect_as_modeled(orchard, each(Length.all), each(Length.all), none)
+}
+
+test "they match it when rates change" (
+  plan: Plan,
+  new_rates: List<NewRate>,
+  length: Length,
+  older: Length,
+  start: i8,
+) with scenarios {
+  set_time_limit(120s)
+  expect_as_modeled(orchards.with_rates(plan.orchard(), new_rates), length, older, Int(start))
+}
+
+test "they match it when rates rise and fall all through a busy fortnight" with scenarios {
+  set_time_limit(120s)
+  orchard = orchards.with_rates(orchards.busy_plan(:clocks_back).orchard(), orchards.many_rates())
   expect_as_modeled(orchard, each(Length.all), each(Length.all), none)
 }
 

@@ -27,8 +27,18 @@ pub table Grade | cents: Int {
 pub data Shift { picker: Picker, crew: Crew, start: Int, end: Int }
 pub data Bin { grade: Grade, crew: Crew, start: Int, end: Int }
 
-// `sunday` says which day is the season's Sunday.
-pub data Orchard { season: Season, sunday: Int, shifts: List<Shift>, bins: List<Bin>, rate: Int }
+// A new rate for one picker, or a new general rate.
+pub data Change { picker: Picker?, day: Int, rate: Int }
+
+// `sunday` says which day is the season's Sunday, and `rate` is the general rate until it changes.
+pub data Orchard {
+  season: Season,
+  sunday: Int,
+  shifts: List<Shift>,
+  bins: List<Bin>,
+  rate: Int,
+  changes: List<Change> = [],
+}
 
 pub data Share { picker: Picker, day: Int, minutes: Int, cents: Int = 0 }
 
@@ -117,12 +127,45 @@ fn Orchard.worked_on(self, picker: Picker, day: Int) -> Int {
   own.sum(shift => @minutes_between(shift.start, shift.end))
 }
 
+// With no picker, this is the general rate.
+fn Orchard.rate_on(self, picker: Picker?, day: Int) -> Int {
+  begun = @changes.filter(change => change.picker == picker and change.day <= day)
+  if begun.max_by(change => change.day) is some(latest) { return latest.rate }
+  if picker is none { @rate } else { 0 }
+}
+
+fn Orchard.guarantee(self, picker: Picker, day: Int) -> Int {
+  max(@rate_on(none, day), @rate_on(picker, day))
+}
+
+// What the picker's payslip says of their guarantee.
+pub fn Orchard.guarantees(self, picker: Picker, days: [Int]) -> Text {
+  var text = "", before: Int? = none
+  for day in days.filter(day => @worked_on(picker, day) > 0) {
+    rate = @guarantee(picker, day)
+    if before is none {
+      text.add("${dollars(rate)} an hour")
+    } else if before != rate {
+      text.add(", then ${dollars(rate)} from {@date(day)}")
+    }
+
+    before = rate
+  }
+
+  text
+}
+
+// The rate that the older calculation is given for a run. If nobody worked in it, any will do.
+pub fn Orchard.older_rate(self, run: [Int]) -> Int {
+  @rate_on(none, run.first_where(day => not @shifts_on(day).is_empty()) else run[0])
+}
+
 // The bins, breaks and top-up that one run of the older calculation pays for these days.
-pub fn Orchard.older_run(self, picker: Picker, days: [Int]) -> [Int; 3] {
+pub fn Orchard.older_run(self, picker: Picker, days: [Int], rate: Int) -> [Int; 3] {
   minutes = days.map(day => @worked_on(picker, day))
   bins = days.sum(day => @bins.sum(bin => @older_share(bin, picker, day)))
-  breaks = @rate * minutes.sum(worked => worked / 240 * 10) / 60
-  [bins, breaks, max(@rate * minutes.sum() / 60 - bins - breaks, 0)]
+  breaks = rate * minutes.sum(worked => worked / 240 * 10) / 60
+  [bins, breaks, max(rate * minutes.sum() / 60 - bins - breaks, 0)]
 }
 
 // What the picker was paid for each of `periods`, if the older calculation was run for each of
@@ -130,12 +173,13 @@ pub fn Orchard.older_run(self, picker: Picker, days: [Int]) -> [Int; 3] {
 pub fn Orchard.paid(self, picker: Picker, periods: [List<Int>], runs: [List<Int>]) -> List<Int> {
   var paid = List.filled(periods.size, 0)
   for run in runs {
-    var rest = @older_run(picker, run).sum(), top_ups = List<(Int, Int)>()
+    rate = @older_rate(run)
+    var rest = @older_run(picker, run, rate).sum(), top_ups = List<(Int, Int)>()
     for at, period in periods {
       days = period.filter(day => run.has(day))
       if days.all(day => @worked_on(picker, day) == 0) { continue }
 
-      own = @older_run(picker, days)
+      own = @older_run(picker, days, rate)
       paid[at] += own[0] + own[1]
       rest -= own[0] + own[1]
       top_ups.push((at, own[2]))
@@ -178,7 +222,7 @@ pub fn Orchard.break_days(self, picker: Picker) -> List<Int> {
 
 // `shares` are those of all the bins, and `break_days` are the picker's.
 pub fn Orchard.slip(self, shares: [Share], break_days: [Int], picker: Picker, days: [Int]) -> Slip {
-  var worked = 0, rest = 0, bins = 0, breaks = 0
+  var worked = 0, rest = 0, bins = 0, breaks = 0, sixtieths = 0
   for day in days {
     day_worked = @worked_on(picker, day)
     if day_worked == 0 { continue }
@@ -187,13 +231,15 @@ pub fn Orchard.slip(self, shares: [Share], break_days: [Int], picker: Picker, da
     day_bins =
       shares.filter(share => share.picker == picker and share.day == day).sum(share => share.cents)
 
+    rate = @guarantee(picker, day)
+    sixtieths += rate * (day_worked + day_rest)
     worked += day_worked
     rest += day_rest
     bins += day_bins
-    breaks += max((day_bins * day_rest + day_worked - 1) / day_worked, (@rate * day_rest + 59) / 60)
+    breaks += max((day_bins * day_rest + day_worked - 1) / day_worked, (rate * day_rest + 59) / 60)
   }
 
-  guaranteed = (@rate * (worked + rest) + 59) / 60
+  guaranteed = (sixtieths + 59) / 60
   Slip { worked, rest, guaranteed, pay: [bins, breaks, max(guaranteed - bins - breaks, 0)] }
 }
 
@@ -228,4 +274,14 @@ pub fn Orchard.bins_file(self) -> Text {
   }
 
   text
+}
+
+pub fn Orchard.rates_file(self) -> Text {
+  var text = "picker,from,rate\n"
+  for change in @changes {
+    name = (change.picker?.name else "").upper_ascii()
+    text.add("{name},{@date(change.day)},{dollars(change.rate)}\n")
+  }
+
+  "{text},2000-01-01,{dollars(@rate)}\n"
 }

@@ -1,6 +1,6 @@
 // Turns a generated plan into valid records for the model.
 import random
-import ./model { Bin, Crew, Grade, Orchard, Picker, Season, Shift }
+import ./model { Bin, Change, Crew, Grade, Orchard, Picker, Season, Shift }
 
 type Gap = Int where 0 <= it <= 200
 type Stint = Int where 1 <= it <= 500
@@ -62,6 +62,32 @@ fn NewBin.begun_in(self, shift: Shift, orchard: Orchard) -> Bin {
   }
 
   Bin { grade: @grade, crew: shift.crew, start, end }
+}
+
+// A rate that starts within three days of the shift that `near` chooses.
+pub data NewRate { picker: Picker?, near: u8, days_later: Nearby, rate: Cents }
+type Nearby = Int where -3 <= it <= 3
+
+pub fn with_rates(take orchard: Orchard, new_rates: [NewRate]) -> Orchard {
+  // A second rate for the same picker and day is a wrong record, so here it replaces the first.
+  var rates = Map<(Picker?, Int), Int>()
+  for new in new_rates {
+    shift = orchard.shifts.get(Int(new.near) % max(orchard.shifts.size, 1))
+    rates[(new.picker, (shift?.start else 0) / 1440 + new.days_later)] = new.rate
+  }
+
+  Orchard { ..orchard, changes: rates.map(((picker, day), rate) => Change { picker, day, rate }) }
+}
+
+// Enough to change the general rate every few days, and most pickers' own.
+pub fn many_rates() -> List<NewRate> {
+  var rng = random.new(1)
+  List.filled_by(24, at => NewRate {
+    picker: if at % 3 == 0 { none } else { Picker.all[rng.below(Picker.all.size)] },
+    near: u8(rng.below(256)),
+    days_later: 0,
+    rate: 800 + rng.below(2000),
+  })
 }
 
 // Sixteen full days in a row, since generated plans tend to be small.
