@@ -51,6 +51,22 @@ def write_season():
     return price, worked
 
 
+def write_rates():
+    """Changes the general rate, and everyone's own, every day. Returns the guarantees."""
+    rng = random.Random(2)
+    guarantees = {}
+    with open("rates.csv", "w") as rates:
+        print("from,rate,picker", file=rates)
+        for day in (date(2027, 2, 1) + timedelta(days) for days in range(DAYS)):
+            general = rng.randrange(2000, 3000)
+            print(f"{day},{general / 100:.2f},", file=rates)
+            for picker in range(PICKERS):
+                own = rng.randrange(2000, 3000)
+                guarantees[f"p{picker}", str(day)] = max(general, own)
+                print(f"{day},{own / 100:.2f},P{picker}", file=rates)
+    return guarantees
+
+
 def run(command, *options):
     started = time.monotonic()
     arguments = [os.environ["PROGRAM"], command, "shifts.csv", "bins.csv", *options]
@@ -59,24 +75,31 @@ def run(command, *options):
     return (line.split() for line in output.splitlines() if line)
 
 
+def check_pay(options, guarantee, price, worked):
+    bin_pay, gross = 0, 0
+    for row in run("payslips", *options):
+        if row[0] == "Payslip":
+            picker = row[2]
+        elif row[0].startswith("2027"):
+            assert cents(row[6]) * 60 >= guarantee(picker, row[0]) * (minutes(row[1]) + minutes(row[2])), row
+        elif row[0] == "Gross":
+            assert minutes(row[2]) == worked.pop(picker), row
+            bin_pay += cents(row[4])
+            gross += cents(row[7])
+    assert bin_pay == price and not worked
+
+    compared = list(run("compare", *options))
+    assert sum(cents(row[4]) for row in compared if row[0] == "new") == gross
+
+    *_, everyone = run("shortfalls", *options)
+    assert cents(everyone[2]) >= sum(max(cents(row[4]), 0) for row in compared if row[0] == "change")
+
+
 price, worked = write_season()
 
 assert sum(cents(row[5]) for row in run("shares") if row[0] != "Bin") == price
 
-bin_pay, gross = 0, 0
-for row in run("payslips", "--rate", "23.95"):
-    if row[0] == "Payslip":
-        picker = row[2]
-    elif row[0].startswith("2027"):
-        assert cents(row[6]) * 60 >= RATE * (minutes(row[1]) + minutes(row[2])), row
-    elif row[0] == "Gross":
-        assert minutes(row[2]) == worked.pop(picker), row
-        bin_pay += cents(row[4])
-        gross += cents(row[7])
-assert bin_pay == price and not worked
+check_pay(["--rate", "23.95"], lambda picker, day: RATE, price, worked.copy())
 
-compared = list(run("compare", "--rate", "23.95"))
-assert sum(cents(row[4]) for row in compared if row[0] == "new") == gross
-
-*_, everyone = run("shortfalls", "--rate", "23.95")
-assert cents(everyone[2]) >= sum(max(cents(row[4]), 0) for row in compared if row[0] == "change")
+guarantees = write_rates()
+check_pay(["--rates", "rates.csv"], lambda picker, day: guarantees[picker, day], price, worked)
