@@ -121,7 +121,7 @@ fn Records.pay(self, terms: Terms, rates: Rates) -> List<PeriodPay> {
 
   // The guarantees are the ones that the user gave.
   claim every pay in result {
-    every day in pay.days { rates.guarantee(pay.picker, day.date) == day.rate }
+    every day in pay.days { rates.is_guarantee(day.rate, pay.picker, day.date) }
   }
 
   top_ups.from_records(@sheet, @bins, terms.calendar(), rates)

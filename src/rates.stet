@@ -77,6 +77,17 @@ pub spec fn Rates.cover(self, shifts: [Shift]) -> Bool {
   every shift in shifts { @general(shift.date) is not none }
 }
 
+// It's the highest rate of the rows that hold for this picker on this date.
+pub spec fn Rates.is_guarantee(self, rate: HourlyRate, picker: Str, date: Date) -> Bool {
+  opaque
+  (any row in @rows {
+    row.is_for(picker) and @holds(row, date) and row.rate == rate
+  })
+    and every row in @rows {
+      if row.is_for(picker) and @holds(row, date) { row.rate <= rate }
+    }
+}
+
 pub fn Rates.guarantee(self, picker: Str, date: Date) -> HourlyRate? {
   // Everyone has a guarantee once there's a general rate, and nobody can be put on less.
   claim if @general(date) is some(general) {
@@ -85,15 +96,7 @@ pub fn Rates.guarantee(self, picker: Str, date: Date) -> HourlyRate? {
     result is none
   }
 
-  // It's the highest rate of the rows that hold for this picker.
-  claim if result is some(rate) {
-    (any row in @rows {
-      row.is_for(picker) and @holds(row, date) and row.rate == rate
-    })
-      and every row in @rows {
-        if row.is_for(picker) and @holds(row, date) { row.rate <= rate }
-      }
-  }
+  claim if result is some(rate) { @is_guarantee(rate, picker, date) }
 
   general = try @general(date)
   if @set_for(picker, date) is some(own) { max(general, own) } else { general }

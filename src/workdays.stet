@@ -64,14 +64,16 @@ fn from_shifts(
   shifts: [Shift],
   break_minutes: Minutes,
   bin_pay: Earnings,
-  rate: HourlyRate,
+  rates: Rates,
 ) -> Workday {
   require not shifts.is_empty()
   claim result.picker == shifts[0].picker and result.date == shifts[0].date
   claim result.break_minutes == break_minutes and result.bin_pay == bin_pay
-  claim result.is_made_of(shifts) and result.rate == rate
+  claim result.is_made_of(shifts)
+  claim rates.is_guarantee(result.rate, result.picker, result.date)
 
   worked = shifts.sum(shift => Int(shift.span.minutes()))
+  rate = rates.guarantee(shifts[0].picker, shifts[0].date) else panic("the rates cover every shift")
   Workday.new(shifts[0].picker, shifts[0].date, worked, break_minutes, bin_pay, rate)
 }
 
@@ -128,7 +130,7 @@ spec fn has_no_day_twice(days: [Workday]) -> Bool {
 // is their guarantee for that date.
 pub spec fn Workday.follows(self, shifts: [Shift], shared_bins: [SharedBin], rates: Rates) -> Bool {
   @is_made_of(shifts.filter(shift => (shift.picker, shift.date) == (@picker, @date)))
-    and rates.guarantee(@picker, @date) == @rate
+    and rates.is_guarantee(@rate, @picker, @date)
     and @break_minutes == breaks.rest_on((@picker, @date), shifts, shifts.size)
     and @bin_pay.units == cents_from_bins((@picker, @date), shared_bins)
 }
@@ -171,8 +173,6 @@ pub fn all(sheet: Timesheet, shared_bins: [SharedBin], rates: Rates) -> List<Wor
   bin_pay = bin_pay_by_day(shared_bins)
   rest = breaks.rest_by_day(sheet)
   days = sheet.shifts.group_by(shift => (shift.picker, shift.date))
-  days.map((day, shifts) => {
-    rate = rates.guarantee(day.0, day.1) else panic("the rates cover every shift")
-    from_shifts(shifts, rest[day], bin_pay.get(day) else 0, rate)
-  })
+  prove every day, shifts in days { (shifts[0].picker, shifts[0].date) == day }
+  days.map((day, shifts) => from_shifts(shifts, rest[day], bin_pay.get(day) else 0, rates))
 }
