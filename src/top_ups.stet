@@ -173,6 +173,15 @@ pub fn from_records(
     }
   }
 
+  // It has all of them, in order.
+  claim every pay in result {
+    identical(
+      pay.days,
+      workdays.all(sheet, shared_bins, rates)
+        .filter(day => (day.picker, calendar.period_of(day.date)) == (pay.picker, pay.period)),
+    )
+  }
+
   // Every break that a picker's stretches earn is in their pay, once.
   claim every picker: Text {
     result.sum(pay => workdays.rest_for(picker, pay.days))

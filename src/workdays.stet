@@ -80,6 +80,10 @@ fn from_shifts(
 // A picker, and a date.
 type Day = (Text, Date)
 
+fn shifts_by_day(sheet: Timesheet) -> Map<Day, List<Shift>> {
+  sheet.shifts.group_by(shift => (shift.picker, shift.date))
+}
+
 spec fn cents_for(day: Day, shares: [Share]) -> Int {
   shares.sum(share => if (share.work.picker, share.work.date) == day {
     share.amount.units
@@ -147,6 +151,9 @@ pub fn all(sheet: Timesheet, shared_bins: [SharedBin], rates: Rates) -> List<Wor
   claim has_each_day_once(result, sheet.shifts)
   claim every day in result { day.follows(sheet.shifts, shared_bins, rates) }
 
+  // Their order comes from the timesheet alone.
+  claim result.map(day => (day.picker, day.date)) == shifts_by_day(sheet).keys()
+
   // No cent of a bin, and no minute of a shift, is lost or counted twice.
   claim result.sum(day => day.bin_pay.units)
       == shared_bins.sum(shared => shared.bin.price.units) by {
@@ -172,7 +179,7 @@ pub fn all(sheet: Timesheet, shared_bins: [SharedBin], rates: Rates) -> List<Wor
 
   bin_pay = bin_pay_by_day(shared_bins)
   rest = breaks.rest_by_day(sheet)
-  days = sheet.shifts.group_by(shift => (shift.picker, shift.date))
+  days = shifts_by_day(sheet)
   prove every day, shifts in days { (shifts[0].picker, shifts[0].date) == day }
   days.map((day, shifts) => from_shifts(shifts, rest[day], bin_pay.get(day) else 0, rates))
 }
