@@ -232,9 +232,11 @@ pub fn Runs.within(
 
   claim if @calendar.length.days <= checking.length.days { succeeds and result == @payments }
 
+  // A period's run of its own keeps the real run's rate.
+  claim before Runs.new(_, _, _, rates) { identical(rates, @rates) }
+
   if @calendar.length.days <= checking.length.days { return @payments }
 
-  // A period's run of its own keeps the real run's rate.
   alone = Runs.new(sheet, shared_bins, checking, @rates).payments
   by_run = alone.group_by(own => (own.picker, @calendar.period_of(own.date)))
   var parts = List<Payment>()

@@ -70,8 +70,12 @@ fn Rates.set_for(self, name: Str, date: Date) -> HourlyRate? {
   if latest.picker == name { latest.rate } else { none }
 }
 
-// Returns none if no general row has begun by this date.
-pub fn Rates.general(self, date: Date) -> HourlyRate? { @set_for(everyone, date) }
+pub fn Rates.general(self, date: Date) -> HourlyRate? {
+  claim (result is none) == every row in @rows { row.picker != everyone or date < row.from }
+  claim if result is some(rate) { @is_guarantee(rate, everyone, date) }
+
+  @set_for(everyone, date)
+}
 
 pub spec fn Rates.cover(self, shifts: [Shift]) -> Bool {
   every shift in shifts { @general(shift.date) is not none }

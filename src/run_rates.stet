@@ -55,3 +55,19 @@ pub fn RunRates.new(rates: Rates, shifts: [Shift], calendar: Calendar) -> RunRat
 pub fn RunRates.during(self, period: Period) -> HourlyRate {
   @by_run[@calendar.period_of(Date.from_day_number(period.first))]
 }
+
+// A run, and each shorter period that's in it, has that run's rate.
+pub proof fn period_has_its_runs_rate(rates: RunRates, calendar: Calendar, date: Date) {
+  require calendar.start == rates.calendar.start
+  require calendar.length.days <= rates.calendar.length.days
+  require rates.by_run.has(rates.calendar.period_of(date))
+  require date.year > 0  // The files can't have an earlier one.
+  claim rates.during(calendar.period_of(date)) == rates.by_run[rates.calendar.period_of(date)]
+
+  first = calendar.period_of(date).first
+  prove first >= -719_528
+  time.date_round_trip_from_day(first)
+  prove rates.calendar.period_of(Date.from_day_number(first)) == rates.calendar.period_of(date) by {
+    cases calendar.length, rates.calendar.length
+  }
+}
