@@ -12,6 +12,7 @@ Build it with `stet build`, which needs Python 3.11 and a C compiler. Keep tmp/m
 tmp/main.
 
     tmp/main payslips sample/shifts.csv sample/bins.csv --rate 23.95
+    tmp/main payslips sample/shifts.csv sample/bins.csv --rates sample/rates.csv
     tmp/main compare sample/shifts.csv sample/bins.csv --rate 23.95 --period week
     tmp/main shortfalls sample/shifts.csv sample/bins.csv --rate 23.95
     tmp/main shares sample/shifts.csv sample/bins.csv
@@ -42,23 +43,43 @@ by stretch of work, which runs on past midnight until there's a gap of two hours
     Ana,North,2027-03-01,07:00,11:00
 
 The second has a row for each bin. `end_date` is only needed for one that's finished on a later day.
-Both files may have other columns, which are ignored.
 
     bin,grade,crew,date,start,end,end_date
     101,premium,North,2027-03-01,07:00,08:00,
+
+If the guarantee changes by date or by picker, give `--rates FILE` in place of `--rate`. A row with no
+picker sets the general rate, and a row with one sets that picker's own. The `picker` column may be
+left out, and rows come in any order.
+
+    from,rate,picker
+    2027-03-01,23.95,
+    2027-03-02,24.50,
+    2027-03-01,26.35,Ana
+
+A row holds from the start of its date until that picker's next row, or the next general row if it's
+general. Rates may fall as well as rise. A picker's guarantee on a date is the higher of the general
+rate and their own. Every shift's date needs a general rate.
+
+All three files may have other columns, which are ignored.
 
 It exits with 1 for a wrong record, naming the file and line, 2 for a wrong option or an unreadable
 file, 3 if output was lost, and 4 if the Python module failed.
 
 ## Limits
 - **Rest breaks have had no legal check.** They're ten minutes each, at the picker's piece rate for
-  that date or the guarantee, whichever is higher.
+  that date or their guarantee on it, whichever is higher.
+- **Nobody can be put on less than the general rate.** A lower rate of their own has no effect.
 - **Past pay is worked out, not looked up.** It's what the rules and prices in legacy/orchard_pay.py
   give for these files. So give whole older runs, or "Paid" comes from just the part that's there.
+  Each run is taken to have had the general rate on the earliest date that anyone worked in it, so a
+  rise in mid run, or a higher contract, can show as a shortfall.
 - **Names and tickets go as typed,** with no list to check them against. A misspelled picker is a
   second person, who can be in another crew at the same time. Two people with one name share a
   payslip. A picker in a misspelled crew gets only the guarantee. Tickets 7 and 007 are two bins.
-  None of these is reported.
+  None of these is reported. A picker who has a rate but no shifts is named on standard error, since
+  a misspelling there leaves the real picker without that rate.
+- **Pickers in the rates file have to be under the heading `picker`.** Any other column is ignored,
+  so their rows would be taken for general rates.
 - **A bin's `end_date` may be at most seven days after its `date`,** or it's a wrong record. A slip
   within those days isn't caught if the crew worked on both dates, and shares the bin with whoever
   was in the crew in between.
@@ -71,8 +92,8 @@ file, 3 if output was lost, and 4 if the Python module failed.
   Without it they're refused, in case that date is when they were finished.
 
 ## What's proved
-The proofs start from the shifts and bins as they've been read, and stop at the amounts that are
-handed to the reports. They're about runs that finish, and don't rule out a crash.
+The proofs start from the shifts, bins and rates as they've been read, and stop at the amounts that
+are handed to the reports. They're about runs that finish, and don't rule out a crash.
 
 **Bins**
 - A bin's price is one that the older module gave for its grade.
@@ -95,22 +116,31 @@ handed to the reports. They're about runs that finish, and don't rule out a cras
 - Every break that a picker's stretches earn is in their pay, once, wherever midnight falls.
 - Each date has the breaks that its shifts' minutes earn, and those that its part of a gap earns.
   Finding the midnight that divides a gap is only tested.
-- A date's breaks get the fewest cents that meet both that date's piece rate and the guarantee.
+- A date's breaks get the fewest cents that meet both that date's piece rate and that picker's
+  guarantee on it.
 
 **The guarantee**
-- Every shift is in one checking period. In each, a picker's pay meets the guarantee for all their
-  minutes on the timesheet and their breaks, and the top-up has no cent more than that takes.
+- A picker's guarantee on a date is the higher of the general rate and any of their own that holds
+  then, so it's never less than the general rate. With `--rate`, it's always that rate.
+- A timesheet is refused for want of a rate only if a shift's date has no general rate, and always
+  then.
+- Every shift is in one checking period. In each, a picker's pay covers all their minutes on the
+  timesheet and their breaks, each at their guarantee for its date, and the top-up has no cent more
+  than that takes.
+- A picker's pay for a period stays the same if another picker's own rates, or rates that start
+  after that period, are added, changed or taken away.
 - A top-up is worked out from all of that picker's days in its period, and from no others, so a good
   period can't offset a poor one.
 
 **Shortfalls**
 - A picker has one payment for each older run that they worked in, which is the older module's answer
-  for them. The module is given the same rate, and just that run's shifts and bins. Copying each
-  one's fields for Python is only tested. Nothing checks that its answer is what the orchard really
-  paid.
+  for them. The module is given just that run's shifts and bins, and the general rate on the earliest
+  date that anyone worked in it. Copying each record's fields for Python is only tested. Nothing
+  checks that its answer is what the orchard really paid.
 - Each picker's period is compared once. Over all their periods, they're taken to have been paid
   exactly what the runs paid them, whatever the checking period. A period that holds whole runs was
   paid their sum.
+- A period's run of its own is given the real run's rate.
 - When a run is divided, each period gets its own bins and breaks, and none gets any of the rest
   until those before it have had their own top-ups. Only the last can get more than its own. That
   the division is given the right periods, in date order, and that each part then reaches its own
@@ -122,15 +152,17 @@ handed to the reports. They're about runs that finish, and don't rule out a cras
 
 ## What's only tested
 Besides those jobs: reading the options and every row of the files, refusing a ticket that's listed
-twice, the older module itself and turning its cents into dollars, and the reports, including the
-order of their rows and what goes into each total.
+twice, which line a mistake is given for, naming pickers who have a rate but no shifts, the older
+module itself and turning its cents into dollars, and the reports, including a payslip's list of
+guarantees, the order of their rows and what goes into each total.
 
 All four reports are checked against a minute-by-minute model. Its generated records have up to six
 pickers, three crews and sixteen days of work, with days off between them. They cross the ends of
 weeks and fortnights, both changes of the clocks, a new year and a leap day, with each length of
-period and of older run. The breaks of work round the clock are checked against it too, with
-midnight at each minute of a stretch. A season of 180,000 shifts and 180,000 bins is checked to add
-up, and takes each command a few seconds.
+period and of older run, at one rate and at rates that rise and fall. The breaks of work round the
+clock are checked against it too, with midnight at each minute of a stretch. A season of 180,000
+shifts and 180,000 bins is checked to add up, at one rate and with 60,000 rows of rates, and takes
+each command a few seconds.
 
 ## What's checked as it runs
 Python's amounts are checked on every call to be whole cents and not negative, and each of its pay

@@ -26,6 +26,10 @@ expect_text out '107  export   Hēmi    2027-03-02       60  20.22  45.50'
 expect_exit 0 "$PROGRAM" payslips shifts.csv bins.csv --rate 23.95
 expect_text out 'Gross pay    12:30  0:30  258.12   13.33   71.44  342.89'
 
+expect_exit 0 "$PROGRAM" payslips shifts.csv bins.csv --rates rates.csv
+expect_text out 'Guaranteed $26.35 an hour, checked each day'
+expect_text out 'Guaranteed $23.95 an hour, then $24.50 from 2027-03-02, checked each day'
+
 expect_exit 0 "$PROGRAM" compare shifts.csv bins.csv --rate 23.95
 expect_text out 'Ana     older   185.65    7.98  105.74  299.37'
 
