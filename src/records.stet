@@ -117,7 +117,6 @@ pub fn read_rates(text: Str, worked: Timesheet) -> Rates {
   var sheet = Sheet.open(text, ["from", "rate"])
   var rows = List<Row>(), lines = Map<(Text, Date), Int>()
   while sheet.next() {
-    invariant rates.has_no_date_twice(rows)
     invariant every row in rows { lines.has((row.picker, row.from)) }
 
     picker: Text = if sheet.is_blank("picker") {

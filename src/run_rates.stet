@@ -64,10 +64,6 @@ pub proof fn period_has_its_runs_rate(rates: RunRates, calendar: Calendar, date:
   require date.year > 0  // The files can't have an earlier one.
   claim rates.during(calendar.period_of(date)) == rates.by_run[rates.calendar.period_of(date)]
 
-  first = calendar.period_of(date).first
-  prove first >= -719_528
-  time.date_round_trip_from_day(first)
-  prove rates.calendar.period_of(Date.from_day_number(first)) == rates.calendar.period_of(date) by {
-    cases calendar.length, rates.calendar.length
-  }
+  // The period begins no earlier than the first date that there is.
+  prove calendar.period_of(date).first >= -719_528
 }

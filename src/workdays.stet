@@ -161,6 +161,7 @@ pub fn all(sheet: Timesheet, shared_bins: [SharedBin], rates: Rates) -> List<Wor
   }
 
   claim result.sum(day => day.worked) == timesheet.minutes_in(sheet.shifts) by {
+    prove every day in result { day.follows(sheet.shifts, shared_bins, rates) }
     shifts_are_counted(result, sheet.shifts, _ => true)
   }
 
@@ -180,6 +181,12 @@ pub fn all(sheet: Timesheet, shared_bins: [SharedBin], rates: Rates) -> List<Wor
   bin_pay = bin_pay_by_day(shared_bins)
   rest = breaks.rest_by_day(sheet)
   days = shifts_by_day(sheet)
-  prove every day, shifts in days { (shifts[0].picker, shifts[0].date) == day }
+
+  // Each day is named by its first shift, and has all of that picker's shifts on that date.
+  prove every day, shifts in days {
+    (shifts[0].picker, shifts[0].date) == day
+      and identical(shifts, sheet.shifts.filter(shift => (shift.picker, shift.date) == day))
+  }
+
   days.map((day, shifts) => from_shifts(shifts, rest[day], bin_pay.get(day) else 0, rates))
 }
