@@ -47,9 +47,9 @@ The second has a row for each bin. `end_date` is only needed for one that's fini
     bin,grade,crew,date,start,end,end_date
     101,premium,North,2027-03-01,07:00,08:00,
 
-If the guarantee changes by date or by picker, give `--rates FILE` in place of `--rate`. A row with no
-picker sets the general rate, and a row with one sets that picker's own. The `picker` column may be
-left out, and rows come in any order.
+If the guarantee changes by date or by picker, give `--rates FILE` in place of `--rate`. A row with
+no picker sets the general rate, and a row with one sets that picker's own. The `picker` column may
+be left out, and rows come in any order.
 
     from,rate,picker
     2027-03-01,23.95,
@@ -122,8 +122,8 @@ are handed to the reports. They're about runs that finish, and don't rule out a 
 **The guarantee**
 - A picker's guarantee on a date is the higher of the general rate and any of their own that holds
   then, so it's never less than the general rate. With `--rate`, it's always that rate.
-- A timesheet is refused for want of a rate only if a shift's date has no general rate, and always
-  then.
+- Pay is never worked out if a shift's date has no general rate. If every shift's date has one, no
+  shift is refused for want of a rate.
 - Every shift is in one checking period. In each, a picker's pay covers all their minutes on the
   timesheet and their breaks, each at their guarantee for its date, and the top-up has no cent more
   than that takes.
