@@ -1,7 +1,10 @@
 # Notes
 
 ## Open questions about the spec
-None.
+- Should `--cash` round up when the nearest ten cents would be below the guarantee? The ticket asks
+  for the nearest, but SPEC.md says that nobody falls below the guarantee (rule 5), so it does round
+  up. Eight paid hours at $23.98 are guaranteed 191.84, so they're paid 191.90, and not 191.80. That
+  costs ten cents more in each such period.
 
 ## Rules that must always hold
 1. The shares of a bin add up to its price, to the cent.
@@ -17,6 +20,9 @@ None.
 9. Every break that a stretch of my work earns is paid once, wherever midnight falls.
 10. My pay for a period never depends on another picker's own rate, or on a rate that starts after
     that period.
+11. With `--cash`, my total for each period can be paid in ten-cent coins, and is less than ten cents
+    from my total without it.
+12. My bins, breaks, top-up and rounding add up to my total, in each period and in my gross pay.
 
 ## Other rules
 - A picker's stretch of work runs from a start to a finish, across crews, shorter gaps and midnight.
@@ -31,6 +37,9 @@ None.
   a period.
 - A payslip gives the guarantee on the picker's first date worked, and then each date worked whose
   guarantee differs from that of the date worked before it.
+- With `--cash`, each picker's total for each period is rounded by itself to the nearest ten cents,
+  and five cents goes up. If that would be below the period's guarantee, it's rounded up, whether or
+  not it has a top-up. Gross pay adds up the rounded periods, and isn't rounded again.
 - A bin's odd cents go to the shares that lost most by rounding. Ties go to the earlier day, and
   then by name as it's printed, with A to Z before a to z.
 - A bin that's left overnight pays on each day that it was worked on. The older calculation pays it
