@@ -21,7 +21,7 @@ import ./top_ups { PeriodPay }
 // start and end. BINS has bin, grade, crew, date, start and end, and may have end_date. A file of
 // rates has from and rate, and may have picker.
 type Command =
-  | payslips(shifts: cli.File, bins: cli.File, Terms)  // print each picker's payslip
+  | payslips(shifts: cli.File, bins: cli.File, PayslipTerms)  // print each picker's payslip
   // compare with the older calculation
   | compare(shifts: cli.File, bins: cli.File, PastTerms)
   // list the periods that were underpaid
@@ -36,6 +36,11 @@ data Terms {
 }
   where (rate is none) != (rates is none), "give either --rate or --rates, but not both",
     period != :fortnight or period_start is not none, "a fortnight needs --period-start"
+
+data PayslipTerms {
+  terms: Terms,
+  cash: Bool,  // round each period's total to ten cents, but never below the guarantee
+}
 
 data PastTerms {
   terms: Terms,
@@ -53,6 +58,7 @@ Terms is cli.Cli {
   period_start as "--period-start DATE"
 }
 
+PayslipTerms is cli.Cli
 PastTerms is cli.Cli { older_period as "--older-period" }
 
 const a_monday = Date { year: 2024, month: 1, day: 1 }
@@ -170,9 +176,9 @@ fn Records.compared(self, past: PastTerms, rates: Rates) -> List<Comparison> {
 
 fn run(command: Command) {
   report = match command {
-    :payslips(shifts, bins_file, terms) => {
+    :payslips(shifts, bins_file, PayslipTerms { terms, cash }) => {
       season = read_records(shifts, bins_file)
-      reports.payslips(season.pay(terms, season.read_rates(terms, shifts)), terms.period)
+      reports.payslips(season.pay(terms, season.read_rates(terms, shifts)), terms.period, cash)
     }
     :compare(shifts, bins_file, past) => {
       season = read_records(shifts, bins_file)

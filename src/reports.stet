@@ -1,6 +1,7 @@
 // Lays out what the commands print.
 import unicode { Align }
 import ./bins { SharedBin }
+import ./cash { CashPay }
 import ./comparisons { Comparison }
 import ./past_pay { Runs }
 import ./periods { Length }
@@ -36,12 +37,16 @@ pub fn shares(shared_bins: [SharedBin]) -> Text {
 }
 
 // `pay` has each picker's periods together, and in order.
-pub fn payslips(pay: [PeriodPay], length: Length) -> Text {
-  pay.chunks_by(period => period.picker[..]).map(own => payslip(own, length)).join("\n")
+pub fn payslips(pay: [PeriodPay], length: Length, in_cash: Bool) -> Text {
+  pay.chunks_by(period => period.picker[..]).map(own => payslip(own, length, in_cash)).join("\n")
 }
 
-fn payslip(own: [PeriodPay], length: Length) -> Text {
-  var rows: List<List<Text>> = [["Date", "Worked", "Rest", "Bins", "Breaks", "Top-up", "Total"]]
+fn payslip(own: [PeriodPay], length: Length, in_cash: Bool) -> Text {
+  var headings: List<Text> = ["Date", "Worked", "Rest", "Bins", "Breaks", "Top-up"]
+  if in_cash { headings.push("Rounding") }
+  headings.push("Total")
+
+  var rows: List<List<Text>> = [headings]
   for pay in own {
     // A top-up belongs to a whole period, so the days of a longer one are listed without it.
     if length != :day {
@@ -50,12 +55,11 @@ fn payslip(own: [PeriodPay], length: Length) -> Text {
       }
     }
 
-    rows.push(["{pay.period}"] + time_cells(pay.days) + pay_cells(pay.due()))
+    rows.push(["{pay.period}"] + time_cells(pay.days) + amount_cells([pay], in_cash))
   }
 
   days = own.flat_map(pay => pay.days)
-  gross = Pay.sum(own.map(pay => pay.due()))
-  rows.push(["Gross pay"] + time_cells(days) + pay_cells(gross))
+  rows.push(["Gross pay"] + time_cells(days) + amount_cells(own, in_cash))
 
   terms = "Guaranteed {guarantees(days)}, checked each {length.name}"
   "Payslip for {own[0].picker}\n{terms}\n{columns(rows, 1)}"
@@ -73,6 +77,19 @@ fn time_cells(days: [Workday]) -> List<Text> {
 }
 
 fn hours(minutes: Int) -> Text { "{minutes / 60}:{(minutes % 60).zero_pad(2)}" }
+
+// A payslip's amounts for these periods together.
+fn amount_cells(own: [PeriodPay], in_cash: Bool) -> List<Text> {
+  if in_cash {
+    cash_cells(CashPay.sum(own.map(pay => CashPay.new(pay))))
+  } else {
+    pay_cells(Pay.sum(own.map(pay => pay.due())))
+  }
+}
+
+fn cash_cells(pay: CashPay) -> List<Text> {
+  ["{pay.due.bins}", "{pay.due.breaks}", "{pay.due.top_up}", "{pay.rounding}", "{pay.total}"]
+}
 
 fn pay_cells(pay: Pay) -> List<Text> {
   ["{pay.bins}", "{pay.breaks}", "{pay.top_up}", "{pay.total()}"]
