@@ -831,6 +831,10 @@ test "a reader that goes away ends the tool with 141" with scenarios {
 
 fn amounts(pay: [Int]) -> Text { (pay + [pay.sum()]).map(cents => dollars(cents)).join(" ") }
 
+fn cash_amounts(pay: [Int], total: Int) -> Text {
+  (pay + [total - pay.sum(), total]).map(cents => dollars(cents)).join(" ")
+}
+
 fn times(slip: model.Slip) -> Text { "{clock(slip.worked)} {clock(slip.rest)}" }
 
 // The model's list of shares, without its layout.
@@ -848,26 +852,28 @@ fn expected_shares(orchard: model.Orchard) -> Text {
   report
 }
 
-// The model's three reports of pay, without their layout.
+// The model's three reports of pay, and then its payslips in cash, without their layout.
 fn expected_reports(
   orchard: model.Orchard,
   period: Str,
   periods: [List<Int>],
   runs: [List<Int>],
-) -> [Text; 3] {
+) -> [Text; 4] {
   shares = orchard.bins.flat_map(bin => orchard.shares(bin))
   all_days = periods.flat_map(days => days)
   var payslips = "", compare = "Picker Bins Breaks Top-up Total ", shortfalls = ""
-  var all_owed = 0, all_below = 0
+  var cash_payslips = "", all_owed = 0, all_below = 0
   for picker in model.Picker.all {
     break_days = orchard.break_days(picker)
     whole = orchard.slip(shares, break_days, picker, all_days)
     if whole.worked == 0 { continue }
 
-    payslips.add("Payslip for {picker.name} Guaranteed {orchard.guarantees(picker, all_days)}, ")
-    payslips.add("checked each {period} Date Worked Rest Bins Breaks Top-up Total ")
+    heading = "Payslip for {picker.name} Guaranteed {orchard.guarantees(picker, all_days)}, "
+      + "checked each {period} Date Worked Rest Bins Breaks Top-up"
+    payslips.add("{heading} Total ")
+    cash_payslips.add("{heading} Rounding Total ")
     paid_by_period = orchard.paid(picker, periods, runs)
-    var now = [0; 3], owed = 0, below = 0
+    var now = [0; 3], in_cash = 0, owed = 0, below = 0
     for at, days in periods {
       slip = orchard.slip(shares, break_days, picker, days)
       if slip.worked == 0 { continue }
@@ -875,9 +881,9 @@ fn expected_reports(
       for day in days {
         one = orchard.slip(shares, break_days, picker, [day])
         if period != "day" and one.worked > 0 {
-          payslips.add(
-            "{orchard.date(day)} {times(one)} {dollars(one.pay[0])} {dollars(one.pay[1])} "
-          )
+          row = "{orchard.date(day)} {times(one)} {dollars(one.pay[0])} {dollars(one.pay[1])} "
+          payslips.add(row)
+          cash_payslips.add(row)
         }
       }
 
@@ -885,6 +891,8 @@ fn expected_reports(
       title = if period == "day" { "{first}" } else { "{first} to {last}" }
       payslips.add("{title} {times(slip)} {amounts(slip.pay)} ")
       for part in 0..3 { now[part] += slip.pay[part] }
+      cash_payslips.add("{title} {times(slip)} {cash_amounts(slip.pay, slip.total_in_cash())} ")
+      in_cash += slip.total_in_cash()
 
       (paid, due) = (paid_by_period[at], slip.pay.sum())
       if paid < due {
@@ -896,6 +904,7 @@ fn expected_reports(
     }
 
     payslips.add("Gross pay {times(whole)} {amounts(now)} ")
+    cash_payslips.add("Gross pay {times(whole)} {cash_amounts(now, in_cash)} ")
     run_pay = runs.map(run => orchard.older_run(picker, run, orchard.older_rate(run)))
     before = [0, 1, 2].map(part => run_pay.sum(pay => pay[part]))
     change = [0, 1, 2].map(part => now[part] - before[part])
@@ -910,9 +919,10 @@ fn expected_reports(
     all_below += below
   }
 
-  if all_owed == 0 { return [payslips, compare, "No shortfalls."] }
+  if all_owed == 0 { return [payslips, compare, "No shortfalls.", cash_payslips] }
   total = "Everyone total {dollars(all_owed)} {dollars(all_below)}"
-  [payslips, compare, "Picker Period Paid Due Owed Below guarantee {shortfalls}{total}"]
+  shortfalls = "Picker Period Paid Due Owed Below guarantee {shortfalls}{total}"
+  [payslips, compare, shortfalls, cash_payslips]
 }
 
 fn expected_warnings(orchard: model.Orchard) -> Text {
@@ -967,6 +977,7 @@ fn expect_as_modeled(orchard: model.Orchard, length: Length, older: Length, star
       expected[2],
       warnings,
     )
+    expect_words("payslips shifts bins {terms} --cash", expected[3], warnings)
   })
 }
 

@@ -243,6 +243,12 @@ pub fn Orchard.slip(self, shares: [Share], break_days: [Int], picker: Picker, da
   Slip { worked, rest, guaranteed, pay: [bins, breaks, max(guaranteed - bins - breaks, 0)] }
 }
 
+pub fn Slip.total_in_cash(self) -> Int {
+  due = @pay.sum()
+  lower = due - due % 10
+  if due % 10 >= 5 or lower < @guaranteed { lower + 10 } else { lower }
+}
+
 pub fn dollars(cents: Int) -> Text {
   "{if cents < 0 { "-" } else { "" }}{cents.abs() / 100}.{(cents.abs() % 100).zero_pad(2)}"
 }
