@@ -30,6 +30,9 @@ expect_exit 0 "$PROGRAM" payslips shifts.csv bins.csv --rates rates.csv
 expect_text out 'Guaranteed $26.35 an hour, checked each day'
 expect_text out 'Guaranteed $23.95 an hour, then $24.50 from 2027-03-02, checked each day'
 
+expect_exit 0 "$PROGRAM" payslips shifts.csv bins.csv --rate 23.95 --cash
+expect_text out '2027-03-02    1:30  0:00    6.82    0.00   29.11      0.07   36.00'
+
 expect_exit 0 "$PROGRAM" compare shifts.csv bins.csv --rate 23.95
 expect_text out 'Ana     older   185.65    7.98  105.74  299.37'
 

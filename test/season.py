@@ -95,11 +95,28 @@ def check_pay(options, guarantee, price, worked):
     assert cents(everyone[2]) >= sum(max(cents(row[4]), 0) for row in compared if row[0] == "change")
 
 
+def check_cash(options, guarantee):
+    for before, row in zip(run("payslips", *options), run("payslips", *options, "--cash"), strict=True):
+        if row[0] == "Payslip":
+            picker, gross = row[2], 0
+        elif row[0].startswith(("2027", "Gross")):
+            *parts, total = map(cents, row[-5:])
+            assert row[:-2] == before[:-1] and sum(parts) == total, row
+            if row[0] == "Gross":
+                assert total == gross, row
+            else:
+                assert total % 10 == 0 and abs(total - cents(before[-1])) < 10, row
+                assert total * 60 >= guarantee(picker, row[0]) * (minutes(row[1]) + minutes(row[2])), row
+                gross += total
+
+
 price, worked = write_season()
 
 assert sum(cents(row[5]) for row in run("shares") if row[0] != "Bin") == price
 
 check_pay(["--rate", "23.95"], lambda picker, day: RATE, price, worked.copy())
+check_cash(["--rate", "23.95"], lambda picker, day: RATE)
 
 guarantees = write_rates()
 check_pay(["--rates", "rates.csv"], lambda picker, day: guarantees[picker, day], price, worked)
+check_cash(["--rates", "rates.csv"], lambda picker, day: guarantees[picker, day])
