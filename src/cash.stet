@@ -1,4 +1,6 @@
 // Rounds each period's pay to an amount that can be paid in coins.
+part proofs/cash
+
 import ./money { Money }
 import ./top_ups { Pay, PeriodPay }
 
@@ -32,9 +34,13 @@ pub fn CashPay.new(pay: PeriodPay) -> CashPay {
 }
 
 pub fn CashPay.sum(parts: [CashPay]) -> CashPay {
+  claim result.due.bins.units == parts.sum(pay => pay.due.bins.units)
+  claim result.due.breaks.units == parts.sum(pay => pay.due.breaks.units)
+  claim result.due.top_up.units == parts.sum(pay => pay.due.top_up.units)
   claim result.rounding.units == parts.sum(pay => pay.rounding.units)
   claim result.total.units == parts.sum(pay => pay.total.units)
 
+  proof sum_is_in_coins(parts)
   CashPay {
     due: Pay.sum(parts.map(pay => pay.due)),
     rounding: parts.sum(pay => pay.rounding),
