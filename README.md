@@ -13,6 +13,7 @@ tmp/main.
 
     tmp/main payslips sample/shifts.csv sample/bins.csv --rate 23.95
     tmp/main payslips sample/shifts.csv sample/bins.csv --rates sample/rates.csv
+    tmp/main payslips sample/shifts.csv sample/bins.csv --rate 23.95 --cash
     tmp/main compare sample/shifts.csv sample/bins.csv --rate 23.95 --period week
     tmp/main shortfalls sample/shifts.csv sample/bins.csv --rate 23.95
     tmp/main shares sample/shifts.csv sample/bins.csv
@@ -29,6 +30,16 @@ The first begins:
 `--rate` is the guarantee, in dollars an hour. `--period` is how often it's checked: `day` (the
 default), `week` or `fortnight`. Weeks start on Monday, unless `--period-start DATE` gives the first
 day of any one period. A fortnight needs that option.
+
+For pay in cash, `payslips` takes `--cash`. It rounds each picker's total for each period to the
+nearest ten cents, and five cents goes up. **If the nearest would be below the guarantee, it rounds
+up,** so a period's `Rounding` is from -0.04 to 0.09. Nothing is carried over, and `compare` and
+`shortfalls` always use unrounded pay. In the sample, Mele's second day is guaranteed 35.93:
+
+    Date        Worked  Rest    Bins  Breaks  Top-up  Rounding   Total
+    2027-03-01    5:30  0:10  159.25    4.83    0.00      0.02  164.10
+    2027-03-02    1:30  0:00    6.82    0.00   29.11      0.07   36.00
+    Gross pay     7:00  0:10  166.07    4.83   29.11      0.09  200.10
 
 `compare` and `shortfalls` also take `--older-period`, which is how often the older calculation was
 run: `day`, `week` (the default) or `fortnight`. Its runs start where checking periods of that length
@@ -132,6 +143,14 @@ are handed to the reports. They're about runs that finish, and don't rule out a 
 - A top-up is worked out from all of that picker's days in its period, and from no others, so a good
   period can't offset a poor one.
 
+**Pay in cash**
+- A period's rounded total can be paid in ten-cent coins, is less than ten cents from its unrounded
+  total, and still meets the guarantee. Its bins, breaks and top-up stay as they are.
+- It's rounded down just when that's nearer, and still meets the guarantee.
+- Bins, breaks, top-up and rounding add up to the total, for a period and for a sum of periods, where
+  each of the five is the sum of the periods' own. That gross pay is given just that picker's
+  periods, and that each amount is printed in its column, is only tested.
+
 **Shortfalls**
 - A picker has one payment for each older run that they worked in, which is the older module's answer
   for them. The module is given just that run's shifts and bins, and the general rate on the earliest
@@ -162,7 +181,7 @@ weeks and fortnights, both changes of the clocks, a new year and a leap day, wit
 period and of older run, at one rate and at rates that rise and fall. The breaks of work round the
 clock are checked against it too, with midnight at each minute of a stretch. A season of 180,000
 shifts and 180,000 bins is checked to add up, at one rate and with 60,000 rows of rates, and takes
-each command a few seconds.
+each command a few seconds. The model and the season both check payslips with and without `--cash`.
 
 ## What's checked as it runs
 Python's amounts are checked on every call to be whole cents and not negative, and each of its pay
