@@ -103,8 +103,11 @@ file, 3 if output was lost, and 4 if the Python module failed.
   Without it they're refused, in case that date is when they were finished.
 
 ## What's proved
-The proofs start from the shifts, bins and rates as they've been read, and stop at the amounts that
-are handed to the reports. They're about runs that finish, and don't rule out a crash.
+The proofs are about the calculations, and don't rule out a crash. For all the rules below, these
+jobs are only tested:
+- Reading the files and options, and matching different spellings of a name.
+- Handing all the bins, and your `--period` and `--period-start`, to the new and older calculations.
+- Choosing the periods that go into each total, and printing each amount in its place.
 
 **Bins**
 - A bin's price is one that the older module gave for its grade.
@@ -117,9 +120,9 @@ are handed to the reports. They're about runs that finish, and don't rule out a 
 
 **Crews**
 - No accepted timesheet has a picker in two shifts at once, and it keeps every shift that it was
-  given. Matching different spellings of a name is only tested.
-- Nobody is paid in two crews at once. If two crews each fill a bin within some stretch of time, a
-  picker's share of one and share of the other are for no more minutes than that stretch has.
+  given.
+- Nobody is paid in two crews at once. For example, if two crews each fill a bin within the same
+  hour, a picker's two shares are for no more than 60 minutes in all.
 
 **Days and breaks**
 - Each minute of a shift, and each cent of a share, reaches that picker's day for that date, once.
@@ -146,34 +149,33 @@ are handed to the reports. They're about runs that finish, and don't rule out a 
 **Pay in cash**
 - A period's rounded total can be paid in ten-cent coins, is less than ten cents from its unrounded
   total, and still meets the guarantee. Its bins, breaks and top-up stay as they are.
-- It's rounded down just when that's nearer, and still meets the guarantee.
-- Bins, breaks, top-up and rounding add up to the total, for a period and for a sum of periods, where
-  each of the five is the sum of the periods' own. That gross pay is given just that picker's
-  periods, and that each amount is printed in its column, is only tested.
+- A total that ends in 1 to 4 cents goes down, unless that would miss the guarantee. Then it goes up,
+  as one that ends in 5 to 9 does.
+- Bins, breaks, top-up and rounding add up to the total, in each period and in gross pay. Each amount
+  in gross pay is the sum of its periods' amounts.
 
 **Shortfalls**
+
+Here "paid" means what the older module works out. Nothing checks that the orchard really paid it.
 - A picker has one payment for each older run that they worked in, which is the older module's answer
   for them. The module is given just that run's shifts and bins, and the general rate on the earliest
-  date that anyone worked in it. Copying each record's fields for Python is only tested. Nothing
-  checks that its answer is what the orchard really paid.
+  date that anyone worked in it. Converting records and amounts for Python, and back, is only tested.
 - Each picker's period is compared once. Over all their periods, they're taken to have been paid
   exactly what the runs paid them, whatever the checking period. A period that holds whole runs was
   paid their sum.
-- A period's run of its own is given the real run's rate.
-- When a run is divided, each period gets its own bins and breaks, and none gets any of the rest
-  until those before it have had their own top-ups. Only the last can get more than its own. That
-  the division is given the right periods, in date order, and that each part then reaches its own
-  period, is only tested.
+- To divide a run among shorter periods, the older module works out each period alone, at the whole
+  run's rate. Each period gets those bins and breaks. The rest of the run's pay goes to the periods
+  in turn, each up to the top-up that it would have had alone, and the last takes what's left. That
+  these are the right periods, in date order, and that each part reaches its period, is only tested.
 - Paying a period's shortfall brings it to at least the guarantee, and an overpaid period takes
   nothing off the total that's owed.
 - A period's "Below guarantee" is the fewest cents that bring what was paid up to the guarantee, and
   is never more than its shortfall.
 
 ## What's only tested
-Besides those jobs: reading the options and every row of the files, refusing a ticket that's listed
-twice, which line a mistake is given for, naming pickers who have a rate but no shifts, the older
-module itself and turning its cents into dollars, and the reports, including a payslip's list of
-guarantees, the order of their rows and what goes into each total.
+Besides the jobs named above: refusing a ticket that's listed twice, which line a mistake is given
+for, naming pickers who have a rate but no shifts, the older module itself, and the reports,
+including a payslip's list of guarantees and the order of their rows.
 
 All four reports are checked against a minute-by-minute model. Its generated records have up to six
 pickers, three crews and sixteen days of work, with days off between them. They cross the ends of
