@@ -797,6 +797,67 @@ test "a bin that's open for more than seven days is a wrong record" with scenari
   })
 }
 
+const an_hour_each: List<Text> = ["Ana,N,2027-03-01,7:00,8:00", "Bob,N,2027-03-02,7:00,8:00"]
+
+test "a rate under another heading doesn't become everyone's" with scenarios {
+  with_tool(() => {
+    write_records(an_hour_each, [])
+    write_file("rates", "From,Rate,Name\n2027-03-01,23.95,\n2027-03-02,19.16,Ana\n")
+    expect_failure(
+      "{each("payslips", "compare", "shortfalls")} shifts bins --rates rates",
+      1,
+      `rates:3: an extra column isn't blank: head the pickers' column "picker", or add an empty one`,
+    )
+  })
+}
+
+test "bins with no end_date are refused at the first thing in an extra column" with scenarios {
+  finished = """
+    bin,grade,crew,date,start,end,finished
+    1,premium,N,2027-03-01,07:30,08:00,2/03/2027
+    """
+
+  noted = """
+    bin,note,grade,crew,date,start,end
+    1, ,juice,N,2027-03-01,07:00,07:30
+    2,wet,juice,N,2027-03-01,07:30,08:00
+    3,2027-03-03,juice,N,2027-03-02,07:00,08:00
+    """
+
+  message = `an extra column isn't blank: head the finishing dates "end_date", or add an empty column of that name`
+  with_tool(() => {
+    write_records(an_hour_each, [])
+    write_file("bins", finished)
+    expect_failure("payslips shifts bins --rate 23.95", 1, "bins:2: {message}")
+
+    write_file("bins", noted)
+    expect_failure("shares shifts bins", 1, "bins:3: {message}")
+  })
+}
+
+test "an extra column may be blank, or have anything if the file has picker" with scenarios {
+  report = """
+    Payslip for Ana
+    Guaranteed $23.95 an hour, checked each day
+    Date        Worked  Rest   Bins  Breaks  Top-up  Total
+    2027-03-01    1:00  0:00  52.00    0.00    0.00  52.00
+    Gross pay     1:00  0:00  52.00    0.00    0.00  52.00
+
+    Payslip for Bob
+    Guaranteed $24.50 an hour, checked each day
+    Date        Worked  Rest  Bins  Breaks  Top-up  Total
+    2027-03-02    1:00  0:00  0.00    0.00   24.50  24.50
+    Gross pay     1:00  0:00  0.00    0.00   24.50  24.50
+    """
+
+  with_tool(() => {
+    write_records(an_hour_each, [])
+    write_file("bins", "bin,grade,crew,date,start,end,note\n1,premium,N,2027-03-01,07:30,08:00, \n")
+    write_file("rates", "from,rate,picker,note\n2027-03-01,23.95,,\n2027-03-02,24.50,,Ana\n")
+    expect_report("payslips shifts bins --rates rates", report)
+  })
+}
+
 // It can price no bin, and its pay runs pay nobody.
 type BrokenModule {}
 
