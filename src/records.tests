@@ -1,4 +1,6 @@
 import csv
+import glue
+import unicode
 import ./samples { rate }
 
 const shifts = """
@@ -264,4 +266,92 @@ test "the first line with no general rate is refused, even if its picker has the
     line: 2,
     message: "there's no general rate yet on 2027-03-01",
   }
+}
+
+// A cell in a column that isn't read.
+type Aside = blank(Blank) | remark(Remark) | mark(Visible)
+type Visible = Char where not it.is_space() and not unicode.is_default_ignorable(it)
+
+table Blank | text: Str {
+  empty     | ""
+  space     | " "
+  tab       | "\t"
+  invisible | "\u{a0}\u{200b}"
+}
+
+table Remark    | text: Str {
+  picker        | "Ana"
+  note          | " wet, cold"
+  earlier_date  | "2027-02-20"
+  later_date    | "2027-03-02"
+  local_date    | "2/03/2027"
+  date_and_time | "2027-03-02 08:00"
+}
+
+fn Aside.text(self) -> Text {
+  match self {
+    :blank(blank) => blank.text
+    :remark(remark) => remark.text
+    :mark(char) => "{char}"
+  }
+}
+
+// A column to put in a file of three rows. It has a heading if it has a remark for one.
+data Extra { place: u8, heading: Remark?, cells: [Aside; 3] }
+
+fn csv_text(rows: [List<Text>], extras: [Extra]) -> Text {
+  var writer = csv.Writer.for_programs(',')
+  for at, row in rows {
+    var cells = copy row
+    for number, extra in extras {
+      heading: Text = if extra.heading is some(remark) { "{remark.text} {number}" } else { "" }
+      cell = if at == 0 { heading } else { extra.cells[at - 1].text() }
+      cells.insert(Int(extra.place) % (cells.size + 1), cell)
+    }
+
+    writer.write_row(cells)
+  }
+
+  writer.take_text()
+}
+
+// Extra columns change nothing that's read. But unless the file has its `optional` column, the
+// first row that has anything in one is refused.
+fn expect_nothing_ignored<T: Equal + Owned>(
+  lines: [Str],
+  optional: Str,
+  extras: [Extra],
+  read: fn(Str) -> T fails Mistake | glue.LibraryError,
+) {
+  without = csv.rows(lines.join("\n"), ',')
+  complete = csv.rows("{lines[0]},{optional}\n{lines[1..].join(",\n")},", ',')
+  expected = read(csv_text(without, []))
+  expect read(csv_text(complete, extras)) == expected
+
+  for at in 0..3 {
+    if extras.any(extra => extra.cells[at] is not :blank(_)) {
+      expect read(csv_text(without, extras)) fails Mistake { line: at + 2, .. }
+      return
+    }
+  }
+
+  expect read(csv_text(without, extras)) == expected
+}
+
+test "rates with no picker column are never read with anything ignored" (extras: [Extra]) {
+  lines = ["from,rate", "2027-03-01,23.95", "2027-03-02,19.16", "2027-03-03,24.50"]
+  worked = read_timesheet(shifts)
+  expect_nothing_ignored(lines, "picker", extras, text => read_rates(text, worked).rows)
+}
+
+test "bins with no end_date column are never read with anything ignored" (extras: [Extra]) {
+  lines = [
+    "bin,grade,crew,date,start,end",
+    "1,juice,North,2027-03-01,07:00,08:00",
+    "2,local,North,2027-03-01,08:00,09:00",
+    "3,export,North,2027-03-02,07:00,08:00",
+  ]
+
+  worked = read_timesheet(shifts)
+  expect_nothing_ignored(lines, "end_date", extras, text => read_bins(text, worked))
 }
