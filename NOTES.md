@@ -23,6 +23,8 @@
 11. With `--cash`, my total for each period can be paid in ten-cent coins, and is less than ten cents
     from my total without it.
 12. My bins, breaks, top-up and rounding add up to my total, in each period and in my gross pay.
+13. A file without its `picker` or `end_date` column is never paid from while something in it is
+    ignored.
 
 ## Other rules
 - A picker's stretch of work runs from a start to a finish, across crews, shorter gaps and midnight.

@@ -71,7 +71,14 @@ A row holds from the start of its date until that picker's next row, or the next
 general. Rates may fall as well as rise. A picker's guarantee on a date is the higher of the general
 rate and their own. Every shift's date needs a general rate.
 
-All three files may have other columns, which are ignored.
+All three files may have extra columns, which are ignored. But an extra column could be `picker` or
+`end_date` under another heading, so:
+- If the rates have no `picker` column, a row with anything in an extra column is a wrong record.
+  Head the pickers' column `picker`, or add an empty one.
+- If the bins have no `end_date` column, so is a row with anything in an extra column, even a note
+  such as `wet`. Head the finishing dates `end_date`, or add an empty column of that name.
+
+An extra column that's all blank is always accepted.
 
 It exits with 1 for a wrong record, naming the file and line, 2 for a wrong option or an unreadable
 file, 3 if output was lost, and 4 if the Python module failed.
@@ -89,8 +96,8 @@ file, 3 if output was lost, and 4 if the Python module failed.
   payslip. A picker in a misspelled crew gets only the guarantee. Tickets 7 and 007 are two bins.
   None of these is reported. A picker who has a rate but no shifts is named on standard error, since
   a misspelling there leaves the real picker without that rate.
-- **Pickers in the rates file have to be under the heading `picker`.** Any other column is ignored,
-  so their rows would be taken for general rates.
+- **Once a file has `picker` or `end_date`, its extra columns go unchecked,** even if that column is
+  empty. A picker or a finishing date that's in another column is then ignored.
 - **A bin's `end_date` may be at most seven days after its `date`,** or it's a wrong record. A slip
   within those days isn't caught if the crew worked on both dates, and shares the bin with whoever
   was in the crew in between.
@@ -99,8 +106,6 @@ file, 3 if output was lost, and 4 if the Python module failed.
   and nothing warns you.
 - **Part of an overnight bin is owed for the period when it was picked,** even if the older
   calculation paid it in a later one.
-- **Bins with a later date in an extra column need an `end_date` column,** which may be empty.
-  Without it they're refused, in case that date is when they were finished.
 
 ## What's proved
 The proofs are about the calculations, and don't rule out a crash. For all the rules below, these

@@ -4,7 +4,7 @@ import ./bins { Bin, SharedBin }
 import ./money { Price }
 import ./older { Older }
 import ./rates { Rates, Row, everyone }
-import ./sheets { Mistake, Sheet, Spellings }
+import ./sheets { Mistake, OptionalColumn, Sheet, Spellings }
 import ./timesheet { Clash, Shift, Timesheet }
 
 pub fn read_timesheet(text: Str) -> Timesheet {
@@ -62,7 +62,12 @@ pub fn read_bins(text: Str, worked: Timesheet) -> List<SharedBin> {
   var crews = Spellings.new()
   for shift in worked.shifts { _ = crews.of(shift.crew) }
 
-  var sheet = Sheet.open(text, ["bin", "grade", "crew", "date", "start", "end"])
+  end_date = OptionalColumn {
+    heading: "end_date",
+    advice: `head the finishing dates "end_date", or add an empty column of that name`,
+  }
+
+  var sheet = Sheet.open(text, ["bin", "grade", "crew", "date", "start", "end"], end_date)
   var listed = List<Bin>(), lines_by_ticket = Map<Text, Int>(), prices = Map<Text, Price>()
   while sheet.next() {
     invariant every known, price in prices { is_older_price(known, price) }
@@ -76,7 +81,7 @@ pub fn read_bins(text: Str, worked: Timesheet) -> List<SharedBin> {
 
     grade = sheet.text("grade")
     first_day = sheet.date("date")
-    last_day = sheet.last_day(first_day)
+    last_day = if sheet.is_blank("end_date") { first_day } else { sheet.date("end_date") }
     if last_day.day_number() - first_day.day_number() > bins.max_days_open {
       fail sheet.mistake(
         "end_date {last_day} is more than {bins.max_days_open} days after date {first_day}"
@@ -114,7 +119,12 @@ pub fn read_rates(text: Str, worked: Timesheet) -> Rates {
   var pickers = Spellings.new()
   for own in timesheet.by_picker(worked.shifts) { _ = pickers.of(own[0].picker) }
 
-  var sheet = Sheet.open(text, ["from", "rate"])
+  picker_column = OptionalColumn {
+    heading: "picker",
+    advice: `head the pickers' column "picker", or add an empty one`,
+  }
+
+  var sheet = Sheet.open(text, ["from", "rate"], picker_column)
   var rows = List<Row>(), lines = Map<(Text, Date), Int>()
   while sheet.next() {
     invariant every row in rows { lines.has((row.picker, row.from)) }

@@ -124,14 +124,15 @@ test "no heading gets an overnight bin paid as one day's" (other_heading: Text?)
   expect paid == ["Ana", "Ben"]
 }
 
-test "another column's date is only refused if it could be the bin's last day" {
-  expect paid_for_overnight_bin(each("finished", ""), "2027-03-02") fails Mistake {
+test "anything in another column is refused, unless the bins have end_date" {
+  cell = each("2027-03-02", "wet", "2027-02-20", "2027-03-01")
+  expect paid_for_overnight_bin(each("finished", "note", ""), cell) fails Mistake {
     line: 2,
-    message: "if 2027-03-02 is when this ended, name its column end_date; if not, add an empty end_date column",
+    message: `an extra column isn't blank: head the finishing dates "end_date", or add an empty column of that name`,
   }
 
   expect paid_for_overnight_bin("sent,end_date", "2027-03-02,") == ["Ana"]
-  expect paid_for_overnight_bin("note", each("", "wet", "2027-02-20", "2027-03-01")) == ["Ana"]
+  expect paid_for_overnight_bin("note", "") == ["Ana"]
 
   dated_ticket = "bin,grade,crew,date,start,end\n2027-03-02,juice,North,2027-03-01,11:00,11:30"
   expect read_bins(dated_ticket, read_timesheet(shifts)).size == 1

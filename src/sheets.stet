@@ -48,10 +48,15 @@ fn is_like_hyphen(char: Char) -> Bool {
 // Returns the first spelling that was seen of this name.
 pub fn Spellings.of(edit self, name: Str) -> Text { @by_key.get_or_insert(name_key(name), name) }
 
-pub type Sheet { reader: csv.Reader, required: [Str], zone: Zone }
+// A column that a file may leave out. It could then be there under another heading, and to ignore
+// it would pay people wrongly, so any extra column has to be blank. `advice` is for when one isn't.
+pub data OptionalColumn { heading: Str, advice: Str }
+
+// `left_out` is the optional column, if the file doesn't have it.
+pub type Sheet { reader: csv.Reader, required: [Str], left_out: OptionalColumn?, zone: Zone }
 
 // The file may have other columns too, and in any order.
-pub fn Sheet.open(text: Str, columns: [Str]) -> Sheet {
+pub fn Sheet.open(text: Str, columns: [Str], optional: OptionalColumn? = none) -> Sheet {
   var reader = csv.named_reader(text, ',') catch e { fail not_csv(e) }
   refuse_hidden_rows(reader.names, 1)
   reader.rename_columns(name => name_key(name).replace(" ", "_")) catch e { fail not_csv(e) }
@@ -61,9 +66,11 @@ pub fn Sheet.open(text: Str, columns: [Str]) -> Sheet {
     }
   }
 
+  has_optional = optional is some(column) and reader.names.has(column.heading)
   Sheet {
     reader,
     required: columns,
+    left_out: if has_optional { none } else { optional },
     zone: tzdata.load("Pacific/Auckland") else panic("tzdata has New Zealand"),
   }
 }
@@ -94,10 +101,20 @@ fn looks_blank(cell: Str) -> Bool {
 pub fn Sheet.next(edit self) -> Bool {
   while (@reader.next() catch e { fail not_csv(e) }) {
     refuse_hidden_rows(@reader.row, @line())
+    @refuse_ignored_cells()
     if not @reader.row.all(cell => looks_blank(cell)) { return true }
   }
 
   false
+}
+
+fn Sheet.refuse_ignored_cells(self) {
+  column = @left_out else return
+  for at, heading in @reader.names {
+    if not @required.has(heading) and not looks_blank(@reader.row[at]) {
+      fail @mistake("an extra column isn't blank: {column.advice}")
+    }
+  }
 }
 
 pub fn Sheet.line(self) -> Int { @reader.line }
@@ -128,26 +145,6 @@ pub fn Sheet.rate(self, column: Str) -> HourlyRate {
   text = @text(column)
   if Money.read(text) is some(amount) and HourlyRate.of(amount) is some(rate) { return rate }
   fail @mistake("{column} should be dollars an hour such as 23.95, but is \"{text}\"")
-}
-
-// Reads the column end_date, which is only needed for a row that ends on a later day.
-pub fn Sheet.last_day(self, first_day: Date) -> Date {
-  if @reader.get("end_date") is some(cell) {
-    return if looks_blank(cell) { first_day } else { @date("end_date") }
-  }
-
-  // It may be there under another heading, and to ignore it would pay the wrong people.
-  for at, heading in @reader.names {
-    if not @required.has(heading)
-        and Date.parse(unicode.trim(@reader.row[at])) is some(date)
-        and date > first_day {
-      fail @mistake(
-        "if {date} is when this ended, name its column end_date; if not, add an empty end_date column"
-      )
-    }
-  }
-
-  first_day
 }
 
 // Reads the columns start and end, which are New Zealand clock times on these two dates.
