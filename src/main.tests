@@ -858,6 +858,44 @@ test "an extra column may be blank, or have anything if the file has picker" wit
   })
 }
 
+test "blank rows are skipped in all three files, even above the headings" with scenarios {
+  report = """
+    Payslip for Ana
+    Guaranteed $23.95 an hour, checked each day
+    Date        Worked  Rest   Bins  Breaks  Top-up  Total
+    2027-03-01    1:00  0:00  17.33    0.00    6.62  23.95
+    Gross pay     1:00  0:00  17.33    0.00    6.62  23.95
+
+    Payslip for Bob
+    Guaranteed $23.95 an hour, checked each day
+    Date        Worked  Rest   Bins  Breaks  Top-up  Total
+    2027-03-02    1:00  0:00  34.67    0.00    0.00  34.67
+    Gross pay     1:00  0:00  34.67    0.00    0.00  34.67
+    """
+
+  with_tool(() => {
+    write_file(
+      "shifts",
+      ",,,,\npicker,crew,date,start,end\nAna,N,2027-03-01,07:00,08:00\n,,\n"
+        + "Bob,N,2027-03-02,07:00,08:00\n \n",
+    )
+    write_file(
+      "bins",
+      " \nbin,grade,crew,date,start,end,end_date,note\n\t\n"
+        + "1,premium,N,2027-03-01,07:30,08:00,2027-03-02,wet\n,,,,,,,,,,,\n",
+    )
+    write_file("rates", ",\n\nfrom,rate,note\n2027-03-01,23.95,\n ")
+    expect_report("payslips shifts bins --rates rates", report)
+  })
+}
+
+test "a missing heading is given at the headings' own line" with scenarios {
+  with_tool(() => {
+    write_file("shifts", ",,,\n \npicker,crew,date,start\nAna,N,2027-03-01,07:00\n")
+    expect_failure("shares shifts bins", 1, "shifts:3: there's no column named end")
+  })
+}
+
 // It can price no bin, and its pay runs pay nobody.
 type BrokenModule {}
 
