@@ -96,3 +96,70 @@ test "a cell is blank if it has only what names ignore" {
     }
   }
 }
+
+type Blanks = List<Blank> where it.size > 0
+
+table Blank | typed: Str {
+  empty     | ""
+  space     | " "
+  tab       | "\t"
+  invisible | "\u{a0}\u{200b}"
+  quoted    | `""`
+  two_lines | "\" \n\""
+}
+
+// A good file, and one with each kind of mistake that has a line.
+table Sample      | rows: Str {
+  good            | "date,note;2027-03-01,wet;2027-03-02,"
+  missing_heading | "day,note;2027-03-01,wet"
+  shared_heading  | "date,Date;2027-03-01,wet"
+  hiding_heading  | "date,\"note\n2027-03-01,wet\";2027-03-02,"
+  bad_date        | "date,note;2027-03-01,wet;soon,"
+  short_row       | "date,note;2027-03-01,wet;2027-03-02"
+  long_row        | "date,note;2027-03-01,wet;,,wet"
+  stray_quote     | "date,note;2027-03-01,wet;2027-03-02,we\"t"
+}
+
+// Each row's line and date, or else just the line of the mistake and what it is.
+fn read_dates(text: Str) -> List<(Int, Text)> {
+  {
+    var sheet = Sheet.open(text, ["date"]), dates = List<(Int, Text)>()
+    while sheet.next() { dates.push((sheet.line(), "{sheet.date("date")}")) }
+    dates
+  } catch mistake {
+    [(mistake.line, mistake.message)]
+  }
+}
+
+test "blank rows change nothing but the lines' numbers, whatever their cells and places" (
+  blank_rows: [(u8, Blanks)],
+  has_crlf: Bool,
+  has_last_ending: Bool,
+) {
+  ending = if has_crlf { "\r\n" } else { "\n" }
+  for sample in Sample.all {
+    rows: List<Text> = sample.rows.split(';').map(row => "{row}")
+    var text = "", new_lines = Map<Int, Int>(), line = 1
+    for at in 0..=rows.size {
+      for (place, cells) in blank_rows {
+        if Int(place) % (rows.size + 1) == at {
+          text.add("{cells.map(cell => cell.typed).join(",")}{ending}")
+        }
+      }
+
+      if rows.get(at) is some(row) {
+        new_lines[line] = text.count("\n") + 1
+        line += row.count("\n") + 1
+        text.add("{row}{ending}")
+      }
+    }
+
+    expect read_dates(if has_last_ending { text } else { text.trim_suffix(ending) })
+      == read_dates(rows.join(ending)).map(((old_line, found)) => (new_lines[old_line], found))
+  }
+}
+
+test "a row that has something in it needs a cell for each heading" {
+  expect read_dates("date,note\n{each("2027-03-01", "2027-03-01,wet,", ",,wet")}")
+    == [(2, "a row has a different number of cells than the header")]
+}
