@@ -25,6 +25,7 @@
 12. My bins, breaks, top-up and rounding add up to my total, in each period and in my gross pay.
 13. A file without its `picker` or `end_date` column is never paid from while something in it is
     ignored.
+14. Blank rows never change my pay.
 
 ## Other rules
 - A picker's stretch of work runs from a start to a finish, across crews, shorter gaps and midnight.
@@ -46,7 +47,8 @@
   then by name as it's printed, with A to Z before a to z.
 - A bin that's left overnight pays on each day that it was worked on. The older calculation pays it
   all on the day when it's finished.
-- Headings are matched as names are, and a space counts as an underscore.
+- Headings are matched as names are, and a space counts as an underscore. Several may be blank. A
+  file with nothing in it is refused at line 1.
 - A crew may fill several bins at once, and each is shared by itself.
 - A bin is refused if its ticket is listed twice, its grade has no price, or nobody in its crew
   worked on it on its first day or its last. One wrong record stops the whole run.
@@ -57,8 +59,8 @@
 - Names of pickers and crews, and tickets, ignore case, extra spaces, invisible characters and the
   shape of an apostrophe or a hyphen. Macrons count, so Hemi and Hēmi are two people. The
   timesheet's first spelling is printed.
-- A cell with nothing visible in it is blank, and a row of blank cells is skipped. Any other cell
-  that's read is refused if it has a control character or a mark for the direction of text.
+- A cell with nothing visible in it is blank. Any other cell that's read is refused if it has a
+  control character or a mark for the direction of text.
 - A note may have several lines, but is refused if it looks like a row that stray quote marks have
   swallowed.
 - A row of the rates file is refused if its date or rate is bad or blank, or if an earlier row has

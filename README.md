@@ -80,6 +80,10 @@ All three files may have extra columns, which are ignored. But an extra column c
 
 An extra column that's all blank is always accepted.
 
+A row of blank cells is skipped, however many cells it has and wherever it is. The headings are the
+first row that isn't blank, and each row after that needs a cell for each of them. A mistake's line
+counts every line of the file.
+
 It exits with 1 for a wrong record, naming the file and line, 2 for a wrong option or an unreadable
 file, 3 if output was lost, and 4 if the Python module failed.
 

@@ -53,26 +53,54 @@ pub fn Spellings.of(edit self, name: Str) -> Text { @by_key.get_or_insert(name_k
 pub data OptionalColumn { heading: Str, advice: Str }
 
 // `left_out` is the optional column, if the file doesn't have it.
-pub type Sheet { reader: csv.Reader, required: [Str], left_out: OptionalColumn?, zone: Zone }
+pub type Sheet {
+  reader: csv.Reader,
+  headings: List<Text>,
+  required: [Str],
+  left_out: OptionalColumn?,
+  zone: Zone,
+}
 
-// The file may have other columns too, and in any order.
+// The headings are the first row that isn't blank. The file may have other columns too, and in any
+// order.
 pub fn Sheet.open(text: Str, columns: [Str], optional: OptionalColumn? = none) -> Sheet {
-  var reader = csv.named_reader(text, ',') catch e { fail not_csv(e) }
-  refuse_hidden_rows(reader.names, 1)
-  reader.rename_columns(name => name_key(name).replace(" ", "_")) catch e { fail not_csv(e) }
+  var reader = csv.reader(text, ',')
+  headings: List<Text> = if next_filled_row(edit reader) { read_headings(reader) } else { [] }
   for column in columns {
-    if not reader.names.has(column) {
-      fail Mistake { line: 1, message: "there's no column named {column}" }
+    if not headings.has(column) {
+      line = if headings.is_empty() { 1 } else { reader.line }
+      fail Mistake { line, message: "there's no column named {column}" }
     }
   }
 
-  has_optional = optional is some(column) and reader.names.has(column.heading)
+  has_optional = optional is some(column) and headings.has(column.heading)
   Sheet {
     reader,
+    headings,
     required: columns,
     left_out: if has_optional { none } else { optional },
     zone: tzdata.load("Pacific/Auckland") else panic("tzdata has New Zealand"),
   }
+}
+
+// Moves to the next row that has anything in it, or returns false if none is left.
+fn next_filled_row(edit reader: csv.Reader) -> Bool {
+  while (reader.next() catch e { fail not_csv(e) }) {
+    if not reader.row.all(cell => looks_blank(cell)) { return true }
+  }
+
+  false
+}
+
+fn read_headings(reader: csv.Reader) -> List<Text> {
+  refuse_hidden_rows(reader.row, reader.line)
+  headings = reader.row.map(cell => name_key(cell).replace(" ", "_"))
+  named = headings.filter(heading => not heading.is_empty())
+  if Set.of(named).size < named.size {
+    fail not_csv(csv.ParseError { line: reader.line, kind: :duplicate_column })
+  }
+
+  headings
 }
 
 fn not_csv(problem: csv.ParseError) -> Mistake {
@@ -97,20 +125,21 @@ fn looks_blank(cell: Str) -> Bool {
   cell.chars.all(char => char.is_space() or unicode.is_default_ignorable(char))
 }
 
-// Moves to the next row that has anything in it, or returns false if none is left.
+// Moves to the next record, or returns false if none is left.
 pub fn Sheet.next(edit self) -> Bool {
-  while (@reader.next() catch e { fail not_csv(e) }) {
-    refuse_hidden_rows(@reader.row, @line())
-    @refuse_ignored_cells()
-    if not @reader.row.all(cell => looks_blank(cell)) { return true }
+  if not next_filled_row(edit @reader) { return false }
+  if @reader.row.size != @headings.size {
+    fail not_csv(csv.ParseError { line: @reader.line, kind: :wrong_cell_count })
   }
 
-  false
+  refuse_hidden_rows(@reader.row, @line())
+  @refuse_ignored_cells()
+  true
 }
 
 fn Sheet.refuse_ignored_cells(self) {
   column = @left_out else return
-  for at, heading in @reader.names {
+  for at, heading in @headings {
     if not @required.has(heading) and not looks_blank(@reader.row[at]) {
       fail @mistake("an extra column isn't blank: {column.advice}")
     }
@@ -121,11 +150,16 @@ pub fn Sheet.line(self) -> Int { @reader.line }
 
 pub fn Sheet.mistake(self, message: Str) -> Mistake { Mistake { line: @line(), message } }
 
-// A column that the file doesn't have is blank too.
-pub fn Sheet.is_blank(self, column: Str) -> Bool { looks_blank(@reader.get(column) else "") }
+// A column that the file doesn't have is blank.
+fn Sheet.cell(self, column: Str) -> Str {
+  at = @headings.find(column) else return ""
+  @reader.row[at]
+}
+
+pub fn Sheet.is_blank(self, column: Str) -> Bool { looks_blank(@cell(column)) }
 
 pub fn Sheet.text(self, column: Str) -> Text {
-  text = unicode.trim(@reader.get(column) else "")
+  text = unicode.trim(@cell(column))
   if looks_blank(text) { fail @mistake("{column} is blank") }
   if text.chars.any(char => char.is_unsafe_to_print()) {
     fail @mistake("{column} has a control character in it")

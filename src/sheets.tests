@@ -51,6 +51,11 @@ test "a column that's there twice is a mistake" {
   }
 }
 
+test "several columns may have a blank heading" {
+  var sheet = Sheet.open(",, , ,picker\n,,,,Ana\n", ["picker"])
+  expect sheet.next() and sheet.text("picker") == "Ana"
+}
+
 test "a spreadsheet's marks, headings and empty rows are accepted" {
   var sheet = Sheet.open("\u{feff}Note, Picker\r\n,\r\nlate,\"Li, Mei\"\r\n", ["picker"])
   expect sheet.next() and sheet.text("picker") == "Li, Mei" and sheet.line() == 3
@@ -58,7 +63,7 @@ test "a spreadsheet's marks, headings and empty rows are accepted" {
 }
 
 test "a missing column is a mistake, even with no rows" {
-  expect Sheet.open(each("", "crew\n"), ["picker"]) fails Mistake { line: 1, .. }
+  expect Sheet.open(each("", "crew\n", " \n,,\n"), ["picker"]) fails Mistake { line: 1, .. }
 }
 
 test "case, spacing and how a macron was typed don't make a new name" {
