@@ -896,6 +896,61 @@ test "a missing heading is given at the headings' own line" with scenarios {
   })
 }
 
+test "a Turkish name in capitals doesn't get a picker into two crews" with scenarios {
+  with_tool(() => {
+    write_records(["Yılmaz,N,2027-03-01,7:00,8:00", "YILMAZ,S,2027-03-01,7:00,8:00"], [])
+    expect_failure(
+      "payslips shifts bins --rate 23.95",
+      1,
+      "shifts:3: Yılmaz is already in crew N at that time (line 2)",
+    )
+  })
+}
+
+test "a Turkish name has one payslip and its own rate, and macrons still count" with scenarios {
+  report = """
+    Payslip for Tipene
+    Guaranteed $23.95 an hour, checked each day
+    Date        Worked  Rest  Bins  Breaks  Top-up  Total
+    2027-03-01    1:00  0:00  0.00    0.00   23.95  23.95
+    Gross pay     1:00  0:00  0.00    0.00   23.95  23.95
+
+    Payslip for Tīpene
+    Guaranteed $23.95 an hour, checked each day
+    Date        Worked  Rest  Bins  Breaks  Top-up  Total
+    2027-03-01    1:00  0:00  0.00    0.00   23.95  23.95
+    Gross pay     1:00  0:00  0.00    0.00   23.95  23.95
+
+    Payslip for Yılmaz
+    Guaranteed $26.35 an hour, checked each day
+    Date        Worked  Rest  Bins  Breaks  Top-up  Total
+    2027-03-01    1:00  0:00  0.00    0.00   26.35  26.35
+    Gross pay     1:00  0:00  0.00    0.00   26.35  26.35
+
+    Payslip for İpek
+    Guaranteed $23.95 an hour, checked each day
+    Date        Worked  Rest  Bins  Breaks  Top-up  Total
+    2027-03-01    1:00  0:00  0.00    0.00   23.95  23.95
+    2027-03-02    1:00  0:00  0.00    0.00   23.95  23.95
+    Gross pay     2:00  0:00  0.00    0.00   47.90  47.90
+    """
+
+  with_tool(() => {
+    write_records(
+      [
+        "İpek,N,2027-03-01,07:00,08:00",
+        "ipek,N,2027-03-02,07:00,08:00",
+        "Yılmaz,N,2027-03-01,07:00,08:00",
+        "Tīpene,N,2027-03-01,07:00,08:00",
+        "Tipene,S,2027-03-01,07:00,08:00",
+      ],
+      [],
+    )
+    write_file("rates", "from,rate,picker\n2027-03-01,23.95,\n2027-03-01,26.35,YILMAZ\n")
+    expect_report("payslips shifts bins --rates rates", report)
+  })
+}
+
 // It can price no bin, and its pay runs pay nobody.
 type BrokenModule {}
 

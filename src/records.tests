@@ -356,3 +356,13 @@ test "bins with no end_date column are never read with anything ignored" (extras
   worked = read_timesheet(shifts)
   expect_nothing_ignored(lines, "end_date", extras, text => read_bins(text, worked))
 }
+
+test "crews, tickets and headings count each form of i as one letter too" {
+  worked = read_timesheet("PİCKER,crew,date,start,end\nAna,Işık,2027-03-01,07:00,08:00")
+  text = "bın,grade,crew,date,start,end\ni1,juice,IŞIK,2027-03-01,07:00,08:00"
+  expect read_bins(text, worked)[0].shares.map(share => share.work.picker) == ["Ana"]
+  expect read_bins("{text}\nİ1,juice,Işık,2027-03-01,07:00,08:00", worked) fails Mistake {
+    line: 3,
+    message: "bin İ1 is already listed (line 2)",
+  }
+}
