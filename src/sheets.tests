@@ -168,3 +168,61 @@ test "a row that has something in it needs a cell for each heading" {
   expect read_dates("date,note\n{each("2027-03-01", "2027-03-01,wet,", ",,wet")}")
     == [(2, "a row has a different number of cells than the header")]
 }
+
+// The name in each case, by the usual rules and by Turkish ones, with its accents joined or apart.
+fn recased(name: Str) -> List<Text> {
+  // Otherwise a Greek capital that's two letters would move an accent from one to the other.
+  apart = unicode.nfd(name)
+  cases = [
+    unicode.upper(apart),
+    unicode.lower(apart),
+    unicode.upper(apart.replace("i", "İ")),
+    unicode.lower(apart.replace("I\u{307}", "i").replace("I", "ı")),
+  ]
+
+  cases.map(text => unicode.nfc(text)) + cases.map(text => unicode.nfd(text))
+}
+
+test "no letter of any alphabet makes a new name by changing its case" {
+  var split = List<Text>()
+  for code in 0..=0x10ffff {
+    char = Char.of(u32(code)) else continue
+    if unicode.upper("{char}") == unicode.lower("{char}") { continue }
+
+    // It's tried with no accent, and with one above and one below.
+    for name in ["T{char}", "T{char}\u{304}n", "T{char}\u{323}n"] {
+      if recased(name).any(other => name_key(other) != name_key(name)) { split.push(name) }
+    }
+  }
+
+  expect split == []
+}
+
+// Each is a different letter, and has all the ways to type it.
+table Letter    | forms: Str {
+  i             | "i I ı İ i\u{307} I\u{307}"
+  i_with_macron | "ī Ī i\u{304} ı\u{304} İ\u{304}"
+  i_dot_below   | "ị Ị ı\u{323} İ\u{323}"
+  l             | "l L"
+  z             | "z Z"
+  z_with_dot    | "ż Ż z\u{307}"
+}
+
+fn spell(letters: [(Letter, u8)]) -> Text {
+  letters
+    .map(((letter, choice)) => {
+      forms = letter.forms.words().list()
+      forms[Int(choice) % forms.size]
+    })
+    .join("")
+}
+
+test "names match just if they have the same letters" (start: [(Letter, u8, u8)], a: u8, b: u8) {
+  for one in Letter.all {
+    for other in Letter.all {
+      first = spell(start.map(typed => (typed.0, typed.1)) + [(one, a)])
+      second = spell(start.map(typed => (typed.0, typed.2)) + [(other, b)])
+      expect (name_key(first) == name_key(second)) == (one == other)
+    }
+  }
+}
