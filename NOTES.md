@@ -26,6 +26,7 @@
 13. A file without its `picker` or `end_date` column is never paid from while something in it is
     ignored.
 14. Blank rows never change my pay.
+15. However my name is capitalized, I'm one picker.
 
 ## Other rules
 - A picker's stretch of work runs from a start to a finish, across crews, shorter gaps and midnight.
@@ -57,8 +58,8 @@
 - A shift ends by 24:00, so night work takes two rows and is paid on two dates. Years run from 1 to
   9998.
 - Names of pickers and crews, and tickets, ignore case, extra spaces, invisible characters and the
-  shape of an apostrophe or a hyphen. Macrons count, so Hemi and Hēmi are two people. The
-  timesheet's first spelling is printed.
+  shape of an apostrophe or a hyphen. I, i, İ and ı are one letter. Macrons and other accents count,
+  even in capitals, so Hemi and Hēmi are two people. The timesheet's first spelling is printed.
 - A cell with nothing visible in it is blank. Any other cell that's read is refused if it has a
   control character or a mark for the direction of text.
 - A note may have several lines, but is refused if it looks like a row that stray quote marks have

@@ -15,9 +15,10 @@ pub type Spellings { by_key: Map<Text, Text> = Map() }
 pub fn Spellings.new() -> Spellings { Spellings {} }
 
 pub fn name_key(name: Str) -> Text {
-  // Someone who checks the file wouldn't tell names apart by these characters.
+  // Someone who checks the file wouldn't tell names apart by these characters. Case goes first,
+  // since that can bring one out, as the apostrophe in ŉ.
   var plain = ""
-  for char in name.chars {
+  for char in unicode.name_key(name).chars {
     if is_like_apostrophe(char) {
       plain.push('\'')
     } else if is_like_hyphen(char) {
@@ -27,7 +28,27 @@ pub fn name_key(name: Str) -> Text {
     }
   }
 
-  unicode.name_key(unicode.words(plain).join(" "))
+  with_one_i(unicode.words(plain).join(" "))
+}
+
+const dot_above = '\u{307}'
+
+// Turkish pairs i with İ, and ı with I, so all four count as i. In lower case, İ is an i and a dot.
+// The result has its accents apart from their letters.
+fn with_one_i(lower_case: Str) -> Text {
+  if lower_case.is_ascii() { return lower_case }  // This is just for speed.
+
+  var plain = "", is_on_i = false
+  for char in unicode.nfd(lower_case).chars {
+    if unicode.category(char) != :nonspacing_mark { is_on_i = char == 'i' or char == 'ı' }
+    if char == 'ı' {
+      plain.push('i')
+    } else if not (is_on_i and char == dot_above) {
+      plain.push_char(char)
+    }
+  }
+
+  plain
 }
 
 table is_like_apostrophe(char: Char) -> Bool {
