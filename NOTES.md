@@ -53,6 +53,8 @@
 - A crew may fill several bins at once, and each is shared by itself.
 - A bin is refused if its ticket is listed twice, its grade has no price, or nobody in its crew
   worked on it on its first day or its last. One wrong record stops the whole run.
+- A grade's price is only checked if a bin has that grade. The pay that the older module works out
+  has to come to whole cents, but unlike a price it may be a float, such as 299.0.
 - Times are New Zealand clock times, and minutes are those that really passed. A time that the
   clocks skipped or showed twice is refused.
 - A shift ends by 24:00, so night work takes two rows and is paid on two dates. Years run from 1 to

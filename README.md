@@ -85,7 +85,9 @@ first row that isn't blank, and each row after that needs a cell for each of the
 counts every line of the file.
 
 It exits with 1 for a wrong record, naming the file and line, 2 for a wrong option or an unreadable
-file, 3 if output was lost, and 4 if the Python module failed.
+file, 3 if output was lost, and 4 if the Python module failed or gave an amount that can't be used.
+A bin's price has to be written as whole cents, such as `3800` and not `38.00`, and be from $0 to
+$1,000,000. If it isn't, the message names its grade.
 
 ## Limits
 - **Rest breaks have had no legal check.** They're ten minutes each, at the picker's piece rate for
@@ -195,6 +197,6 @@ shifts and 180,000 bins is checked to add up, at one rate and with 60,000 rows o
 each command a few seconds. The model and the season both check payslips with and without `--cash`.
 
 ## What's checked as it runs
-Python's amounts are checked on every call to be whole cents and not negative, and each of its pay
-runs to have an answer for every picker. A run that's divided is checked to have paid at least its
-periods' bins and breaks.
+Python's amounts are checked on every call to be whole cents and in range, and its pay runs to have
+an answer for every picker, and a total that isn't too large to hold. A run that's divided is checked
+to have paid at least its periods' bins and breaks.

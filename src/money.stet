@@ -1,4 +1,5 @@
 // Amounts in New Zealand dollars. The upper limits only keep the arithmetic far from overflow.
+// older.py checks the older module's amounts against the same ranges.
 
 pub type Money = Decimal(2)
 pub type Price = Money where 0 <= it <= 1_000_000

@@ -166,7 +166,19 @@ pub fn Runs.new(
     Payment { picker, date: shifts[0].date, pay }
   })
 
+  refuse_overflow(payments)
   Runs { calendar, rates, payments }
+}
+
+// No amount is negative, so if they can all be added up, so can any of them.
+fn refuse_overflow(payments: [Payment]) {
+  var total: Money = 0
+  for payment in payments {
+    for amount in [payment.pay.bins, payment.pay.breaks, payment.pay.top_up] {
+      total = total.checked_add(amount)
+        else fail glue.LibraryError { message: "its pay is too much to add up" }
+    }
+  }
 }
 
 // Each period has its own bins and breaks. Only the last can have more than its own top-up, and a

@@ -76,7 +76,7 @@ class Amounts(unittest.TestCase):
 
     def test_pay_is_taken_exactly_if_it_comes_to_whole_cents(self):
         # A break of 7.5 minutes, for one, makes the module's amounts floats.
-        for cents, total in [(0, "0.00"), ("299.0", "5.98"), (2**62 - 1, "92233720368547758.06")]:
+        for cents, total in [(0, "0.00"), ("299.0", "5.98"), ("Decimal(5)", "0.10"), (2**62 - 1, "92233720368547758.06")]:
             with self.subTest(cents):
                 self.assertEqual(run(paying(breaks=cents), "compare").stdout.splitlines()[1].split()[-1], total)
                 self.assertEqual(run(paying(breaks=cents), "shortfalls").returncode, 0)
