@@ -1,10 +1,7 @@
 # Notes
 
 ## Open questions about the spec
-- Should `--cash` round up when the nearest ten cents would be below the guarantee? The ticket asks
-  for the nearest, but SPEC.md says that nobody falls below the guarantee (rule 5), so it does round
-  up. Eight paid hours at $23.98 are guaranteed 191.84, so they're paid 191.90, and not 191.80. That
-  costs ten cents more in each such period.
+None.
 
 ## Rules that must always hold
 1. The shares of a bin add up to its price, to the cent.

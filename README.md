@@ -97,11 +97,18 @@ $1,000,000. If it isn't, the message names its grade.
   give for these files. So give whole older runs, or "Paid" comes from just the part that's there.
   Each run is taken to have had the general rate on the earliest date that anyone worked in it, so a
   rise in mid run, or a higher contract, can show as a shortfall.
+- **Changing a price also changes past pay,** and so what's owed, with no warning.
+- **The module's prices are in cents,** so `38` is 38 cents. Its grades must be in lower case.
+- **If the module's process is killed, there's no report, and the exit code isn't 4.** Nor is it 4
+  if the module can't be loaded.
 - **Names and tickets go as typed,** with no list to check them against. A misspelled picker is a
   second person, who can be in another crew at the same time. Two people with one name share a
   payslip. A picker in a misspelled crew gets only the guarantee. Tickets 7 and 007 are two bins.
   None of these is reported. A picker who has a rate but no shifts is named on standard error, since
   a misspelling there leaves the real picker without that rate.
+- **A rate ends only with a later row.** A column such as `to` doesn't end it.
+- **A file that's cut short may be read as it stands.** A last rate that's cut to `2` is $2.00.
+- **Two columns can't share a heading,** even if both are extra.
 - **Once a file has `picker` or `end_date`, its extra columns go unchecked,** even if that column is
   empty. A picker or a finishing date that's in another column is then ignored.
 - **A bin's `end_date` may be at most seven days after its `date`,** or it's a wrong record. A slip
@@ -116,7 +123,8 @@ $1,000,000. If it isn't, the message names its grade.
 ## What's proved
 The proofs are about the calculations, and don't rule out a crash. For all the rules below, these
 jobs are only tested:
-- Reading the files and options, and matching different spellings of a name.
+- Reading the files and options, which includes skipping blank rows, refusing what's in an extra
+  column, and matching different spellings of a name.
 - Handing all the bins, and your `--period` and `--period-start`, to the new and older calculations.
 - Choosing the periods that go into each total, and printing each amount in its place.
 
@@ -195,6 +203,9 @@ period and of older run, at one rate and at rates that rise and fall. The breaks
 clock are checked against it too, with midnight at each minute of a stretch. A season of 180,000
 shifts and 180,000 bins is checked to add up, at one rate and with 60,000 rows of rates, and takes
 each command a few seconds. The model and the season both check payslips with and without `--cash`.
+
+Files are read with generated extra columns and blank rows, and names with each letter that has a
+capital, in both cases. test/amounts.py edits the older module to give good and bad amounts.
 
 ## What's checked as it runs
 Python's amounts are checked on every call to be whole cents and in range, and its pay runs to have
