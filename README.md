@@ -78,7 +78,7 @@ All three files may have extra columns, which are ignored. But an extra column c
 - If the bins have no `end_date` column, so is a row with anything in an extra column, even a note
   such as `wet`. Head the finishing dates `end_date`, or add an empty column of that name.
 
-An extra column that's all blank is always accepted.
+An extra column that's all blank is accepted in either file.
 
 A row of blank cells is skipped, however many cells it has and wherever it is. The headings are the
 first row that isn't blank, and each row after that needs a cell for each of them. A mistake's line
