@@ -6,31 +6,9 @@ import ./money { HourlyRate, Price }
 import ./older { CrewTime, FullBin, Older, Paid }
 import ./orchards { NewRate, Plan }
 import ./samples { march }
-
-const shifts = """
-  picker,crew,date,start,end
-  Ana,North,2027-03-01,07:00,12:00
-  Ben,North,2027-03-01,07:40,08:00
-  Ana,North,2027-03-02,07:00,08:00
-  """
-
-const bin_tickets = """
-  bin,grade,crew,date,start,end
-  1,premium,North,2027-03-01,07:00,08:00
-  2,premium,North,2027-03-01,08:00,10:00
-  3,premium,North,2027-03-01,10:00,12:00
-  """
-
-fn with_tool(scene: fn()) {
-  scenarios.run(main, autostart: false, files: [("shifts", shifts), ("bins", bin_tickets)], scene)
-}
-
-fn expect_report(arguments: Str, report: Str) {
-  expect run_command(arguments) == CommandResult { stdout: "{report}\n" }
-}
-
-fn expect_failure(arguments: Str, exit_code: u8, message: Str) {
-  expect run_command(arguments) == CommandResult { exit_code, stderr: "pickers: {message}\n" }
+import ./scenes/tool {
+  an_hour_each, bin_tickets, expect_failure, expect_report, shifts, with_tool, write_hours,
+  write_records,
 }
 
 test "shares lists each bin's shares beside its price" with scenarios {
@@ -122,19 +100,6 @@ test "a picker who was paid in full has no shortfall" with scenarios {
     write_file("bins", "bin,grade,crew,date,start,end")
     expect_report("shortfalls shifts bins --rate 24", "No shortfalls.")
   })
-}
-
-// Replaces both files with these rows.
-fn write_records(shift_rows: [Text], bin_rows: [Text]) {
-  write_file("shifts", "picker,crew,date,start,end\n{shift_rows.join("\n")}")
-  write_file("bins", "bin,grade,crew,date,start,end,end_date\n{bin_rows.join("\n")}")
-}
-
-// Ana works for an hour on each of these days of March, and fills one $52 bin on `bin_day`.
-fn write_hours(days: [Int], bin_day: Int) {
-  write_records(days.map(day => "Ana,N,{march(day)},7:00,8:00"), [
-    "1,premium,N,{march(bin_day)},7:00,8:00,",
-  ])
 }
 
 test "a top-up that a weekly run never paid is owed" with scenarios {
@@ -796,8 +761,6 @@ test "a bin that's open for more than seven days is a wrong record" with scenari
     )
   })
 }
-
-const an_hour_each: List<Text> = ["Ana,N,2027-03-01,7:00,8:00", "Bob,N,2027-03-02,7:00,8:00"]
 
 test "a rate under another heading doesn't become everyone's" with scenarios {
   with_tool(() => {
