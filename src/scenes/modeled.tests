@@ -1,0 +1,108 @@
+// Checks all four reports against the slow model, on generated records.
+import server/scenarios { run_command, write_file }
+import ../model { dollars }
+import ../model_reports { expected_reports, expected_shares, expected_warnings }
+import ../orchards { NewRate, Plan }
+import ../periods { Length }
+import ./tool { with_tool }
+
+fn expect_words(arguments: Str, report: Str, warnings: Str = "") {
+  result = run_command(arguments)
+  expect result.stderr == warnings and result.exit_code == 0
+  expect result.stdout.words().list().join(" ") == report.trim()
+}
+
+table days_in(length: Length) -> Int {
+  :day       => 1
+  :week      => 7
+  :fortnight => 14
+}
+
+// With no `start`, periods begin on the Monday after the season's Sunday.
+fn expect_as_modeled(orchard: model.Orchard, length: Length, older: Length, start: Int?) {
+  first_day = start else (orchard.sunday + 1)
+  guarantee: Text = if orchard.changes.is_empty() {
+    "--rate {dollars(orchard.rate)}"
+  } else {
+    "--rates rates"
+  }
+
+  var terms = "{guarantee} --period {length.name}"
+  if start is not none or length == :fortnight or older == :fortnight {
+    terms.add(" --period-start {orchard.date(first_day)}")
+  }
+
+  periods = orchard.periods(days_in(length), first_day)
+  runs = orchard.periods(days_in(older), first_day)
+  expected = expected_reports(orchard, length.name, periods, runs)
+  warnings = expected_warnings(orchard)
+  with_tool(() => {
+    write_file("shifts", orchard.shifts_file())
+    write_file("bins", orchard.bins_file())
+    write_file("rates", orchard.rates_file())
+    expect_words("shares shifts bins", expected_shares(orchard))
+    expect_words("payslips shifts bins {terms}", expected[0], warnings)
+    expect_words("compare shifts bins {terms} --older-period {older.name}", expected[1], warnings)
+    expect_words(
+      "shortfalls shifts bins {terms} --older-period {older.name}",
+      expected[2],
+      warnings,
+    )
+    expect_words("payslips shifts bins {terms} --cash", expected[3], warnings)
+  })
+}
+
+test "the reports match a plain model" (plan: Plan, length: Length, older: Length, start: i8?)
+    with scenarios {
+  set_time_limit(120s)
+  expect_as_modeled(plan.orchard(), length, older, start.map(day => Int(day)))
+}
+
+test "they match it across a fortnight's end and a change of the clocks" with scenarios {
+  set_time_limit(120s)
+  orchard = orchards.busy_plan(each(model.Season.all)).orchard()
+
+  // A shared bin is open when the clocks change on Sunday, and another when that fortnight ends.
+  for minute in [orchard.sunday * 1440 + 150, (orchard.sunday + 1) * 1440] {
+    expect orchard.bins.any(bin => bin.start < minute < bin.end and orchard.shares(bin).size > 1)
+  }
+
+  expect_as_modeled(orchard, each(Length.all), each(Length.all), none)
+}
+
+test "they match it when rates change" (
+  plan: Plan,
+  new_rates: List<NewRate>,
+  length: Length,
+  older: Length,
+  start: i8,
+) with scenarios {
+  set_time_limit(120s)
+  expect_as_modeled(orchards.with_rates(plan.orchard(), new_rates), length, older, Int(start))
+}
+
+test "they match it when rates rise and fall all through a busy fortnight" with scenarios {
+  set_time_limit(120s)
+  orchard = orchards.with_rates(orchards.busy_plan(:clocks_back).orchard(), orchards.many_rates())
+  expect_as_modeled(orchard, each(Length.all), each(Length.all), none)
+}
+
+test "what was paid doesn't depend on how often it's checked" (plan: Plan, start: i8)
+    with scenarios {
+  set_time_limit(120s)
+  orchard = plan.orchard()
+  terms = "--rate {dollars(orchard.rate)} --period-start {orchard.date(start)}"
+  with_tool(() => {
+    write_file("shifts", orchard.shifts_file())
+    write_file("bins", orchard.bins_file())
+    older_rows = Length.all.map(length => {
+      result = run_command("compare shifts bins {terms} --period {length.name}")
+      expect result.exit_code == 0
+      result.stdout.lines()
+        .filter(row => row.contains("older"))
+        .map(row => row.words().list().join(" "))
+    })
+
+    expect older_rows.all(rows => rows == older_rows[0])
+  })
+}
