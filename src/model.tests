@@ -42,8 +42,12 @@ pub data Orchard {
 
 pub data Share { picker: Picker, day: Int, minutes: Int, cents: Int = 0 }
 
-// `pay` is bins, breaks and top-up.
-pub data Slip { worked: Int, rest: Int, pay: [Int; 3], guaranteed: Int }
+pub data Pay { bins: Int, breaks: Int, top_up: Int }
+
+pub fn Pay.total(self) -> Int { @bins + @breaks + @top_up }
+
+// A picker's minutes and pay for some days, if those are checked together.
+pub data Slip { worked: Int, rest: Int, pay: Pay, guaranteed: Int }
 
 // The hour from 2:00 comes twice on April's first Sunday, and is skipped on September's last.
 pub fn Orchard.times_shown(self, minute: Int) -> Int {
@@ -160,12 +164,12 @@ pub fn Orchard.older_rate(self, run: [Int]) -> Int {
   @rate_on(none, run.first_where(day => not @shifts_on(day).is_empty()) else run[0])
 }
 
-// The bins, breaks and top-up that one run of the older calculation pays for these days.
-pub fn Orchard.older_run(self, picker: Picker, days: [Int], rate: Int) -> [Int; 3] {
+// What one run of the older calculation pays for these days.
+pub fn Orchard.older_run(self, picker: Picker, days: [Int], rate: Int) -> Pay {
   minutes = days.map(day => @worked_on(picker, day))
   bins = days.sum(day => @bins.sum(bin => @older_share(bin, picker, day)))
   breaks = rate * minutes.sum(worked => worked / 240 * 10) / 60
-  [bins, breaks, max(rate * minutes.sum() / 60 - bins - breaks, 0)]
+  Pay { bins, breaks, top_up: max(rate * minutes.sum() / 60 - bins - breaks, 0) }
 }
 
 // What the picker was paid for each of `periods`, if the older calculation was run for each of
@@ -174,15 +178,15 @@ pub fn Orchard.paid(self, picker: Picker, periods: [List<Int>], runs: [List<Int>
   var paid = List.filled(periods.size, 0)
   for run in runs {
     rate = @older_rate(run)
-    var rest = @older_run(picker, run, rate).sum(), top_ups = List<(Int, Int)>()
+    var rest = @older_run(picker, run, rate).total(), top_ups = List<(Int, Int)>()
     for at, period in periods {
       days = period.filter(day => run.has(day))
       if days.all(day => @worked_on(picker, day) == 0) { continue }
 
       own = @older_run(picker, days, rate)
-      paid[at] += own[0] + own[1]
-      rest -= own[0] + own[1]
-      top_ups.push((at, own[2]))
+      paid[at] += own.bins + own.breaks
+      rest -= own.bins + own.breaks
+      top_ups.push((at, own.top_up))
     }
 
     for (at, top_up) in top_ups {
@@ -240,11 +244,12 @@ pub fn Orchard.slip(self, shares: [Share], break_days: [Int], picker: Picker, da
   }
 
   guaranteed = (sixtieths + 59) / 60
-  Slip { worked, rest, guaranteed, pay: [bins, breaks, max(guaranteed - bins - breaks, 0)] }
+  top_up = max(guaranteed - bins - breaks, 0)
+  Slip { worked, rest, guaranteed, pay: Pay { bins, breaks, top_up } }
 }
 
 pub fn Slip.total_in_cash(self) -> Int {
-  due = @pay.sum()
+  due = @pay.total()
   lower = due - due % 10
   if due % 10 >= 5 or lower < @guaranteed { lower + 10 } else { lower }
 }

@@ -1,17 +1,81 @@
 // The words that each report should have, by the model. Like the model, this must call none of the
 // program's code.
-import ./model { clock, dollars }
+import time { Date }
+import ./model { Orchard, Pay, Picker, Share, Slip, clock, dollars }
 
-fn amounts(pay: [Int]) -> Text { (pay + [pay.sum()]).map(cents => dollars(cents)).join(" ") }
-
-fn cash_amounts(pay: [Int], total: Int) -> Text {
-  (pay + [total - pay.sum(), total]).map(cents => dollars(cents)).join(" ")
+// All that the reports say of one picker. `whole` has their minutes for the whole season.
+pub data Account {
+  picker: Picker,
+  guarantees: Text,
+  whole: Slip,
+  periods: List<WorkedPeriod>,
+  older: Pay,
 }
 
-fn times(slip: model.Slip) -> Text { "{clock(slip.worked)} {clock(slip.rest)}" }
+pub data WorkedPeriod { title: Text, slip: Slip, days: List<WorkedDay>, paid: Int }
+pub data WorkedDay { date: Date, slip: Slip }
 
-// The model's list of shares, without its layout.
-pub fn expected_shares(orchard: model.Orchard) -> Text {
+// One for each picker who worked. `periods` and `runs` list the days of each.
+pub fn accounts(orchard: Orchard, periods: [List<Int>], runs: [List<Int>]) -> List<Account> {
+  shares = orchard.bins.flat_map(bin => orchard.shares(bin))
+  Picker.all
+    .map(picker => account(orchard, shares, picker, periods, runs))
+    .filter(account => account.whole.worked > 0)
+}
+
+fn account(
+  orchard: Orchard,
+  shares: [Share],
+  picker: Picker,
+  periods: [List<Int>],
+  runs: [List<Int>],
+) -> Account {
+  break_days = orchard.break_days(picker)
+  paid = orchard.paid(picker, periods, runs)
+  var worked_periods = List<WorkedPeriod>()
+  for at, days in periods {
+    slip = orchard.slip(shares, break_days, picker, days)
+    if slip.worked == 0 { continue }
+
+    each_day = days.map(day => WorkedDay {
+      date: orchard.date(day),
+      slip: orchard.slip(shares, break_days, picker, [day]),
+    })
+
+    (first, last) = (orchard.date(days[0]), orchard.date(days[days.size - 1]))
+    worked_periods.push(WorkedPeriod {
+      title: if first == last { "{first}" } else { "{first} to {last}" },
+      slip,
+      days: each_day.filter(day => day.slip.worked > 0),
+      paid: paid[at],
+    })
+  }
+
+  all_days = periods.flat_map(days => days)
+  Account {
+    picker,
+    guarantees: orchard.guarantees(picker, all_days),
+    whole: orchard.slip(shares, break_days, picker, all_days),
+    periods: worked_periods,
+    older: sum(runs.map(run => orchard.older_run(picker, run, orchard.older_rate(run)))),
+  }
+}
+
+fn sum(parts: [Pay]) -> Pay {
+  Pay {
+    bins: parts.sum(pay => pay.bins),
+    breaks: parts.sum(pay => pay.breaks),
+    top_up: parts.sum(pay => pay.top_up),
+  }
+}
+
+fn amounts(cents: [Int]) -> Text { cents.map(amount => dollars(amount)).join(" ") }
+
+fn pay_amounts(pay: Pay) -> Text { amounts([pay.bins, pay.breaks, pay.top_up, pay.total()]) }
+
+fn times(slip: Slip) -> Text { "{clock(slip.worked)} {clock(slip.rest)}" }
+
+pub fn shares(orchard: Orchard) -> Text {
   var report = "Bin Grade Picker Date Minutes Share Price "
   for ticket, bin in orchard.bins {
     for share in orchard.shares(bin) {
@@ -25,81 +89,83 @@ pub fn expected_shares(orchard: model.Orchard) -> Text {
   report
 }
 
-// The model's three reports of pay, and then its payslips in cash, without their layout.
-pub fn expected_reports(
-  orchard: model.Orchard,
-  period: Str,
-  periods: [List<Int>],
-  runs: [List<Int>],
-) -> [Text; 4] {
-  shares = orchard.bins.flat_map(bin => orchard.shares(bin))
-  all_days = periods.flat_map(days => days)
-  var payslips = "", compare = "Picker Bins Breaks Top-up Total ", shortfalls = ""
-  var cash_payslips = "", all_owed = 0, all_below = 0
-  for picker in model.Picker.all {
-    break_days = orchard.break_days(picker)
-    whole = orchard.slip(shares, break_days, picker, all_days)
-    if whole.worked == 0 { continue }
-
-    heading = "Payslip for {picker.name} Guaranteed {orchard.guarantees(picker, all_days)}, "
-      + "checked each {period} Date Worked Rest Bins Breaks Top-up"
-    payslips.add("{heading} Total ")
-    cash_payslips.add("{heading} Rounding Total ")
-    paid_by_period = orchard.paid(picker, periods, runs)
-    var now = [0; 3], in_cash = 0, owed = 0, below = 0
-    for at, days in periods {
-      slip = orchard.slip(shares, break_days, picker, days)
-      if slip.worked == 0 { continue }
-
-      for day in days {
-        one = orchard.slip(shares, break_days, picker, [day])
-        if period != "day" and one.worked > 0 {
-          row = "{orchard.date(day)} {times(one)} {dollars(one.pay[0])} {dollars(one.pay[1])} "
-          payslips.add(row)
-          cash_payslips.add(row)
+// `length` is the word for the checking period.
+pub fn payslips(accounts: [Account], length: Str, in_cash: Bool) -> Text {
+  totals = if in_cash { "Rounding Total" } else { "Total" }
+  var report = ""
+  for account in accounts {
+    report.add("Payslip for {account.picker.name} Guaranteed {account.guarantees}, ")
+    report.add("checked each {length} Date Worked Rest Bins Breaks Top-up {totals} ")
+    for period in account.periods {
+      if length != "day" {
+        for day in period.days {
+          pay = day.slip.pay
+          report.add("{day.date} {times(day.slip)} {amounts([pay.bins, pay.breaks])} ")
         }
       }
 
-      (first, last) = (orchard.date(days[0]), orchard.date(days[days.size - 1]))
-      title = if period == "day" { "{first}" } else { "{first} to {last}" }
-      payslips.add("{title} {times(slip)} {amounts(slip.pay)} ")
-      for part in 0..3 { now[part] += slip.pay[part] }
-      cash_payslips.add("{title} {times(slip)} {cash_amounts(slip.pay, slip.total_in_cash())} ")
-      in_cash += slip.total_in_cash()
-
-      (paid, due) = (paid_by_period[at], slip.pay.sum())
-      if paid < due {
-        row = [paid, due, due - paid, max(slip.guaranteed - paid, 0)]
-        shortfalls.add("{picker.name} {title} {row.map(cents => dollars(cents)).join(" ")} ")
-        owed += row[2]
-        below += row[3]
-      }
+      report.add("{period.title} {times(period.slip)} {payslip_amounts([period], in_cash)} ")
     }
 
-    payslips.add("Gross pay {times(whole)} {amounts(now)} ")
-    cash_payslips.add("Gross pay {times(whole)} {cash_amounts(now, in_cash)} ")
-    run_pay = runs.map(run => orchard.older_run(picker, run, orchard.older_rate(run)))
-    before = [0, 1, 2].map(part => run_pay.sum(pay => pay[part]))
-    change = [0, 1, 2].map(part => now[part] - before[part])
-    compare.add(
-      "{picker.name} older {amounts(before)} new {amounts(now)} change {amounts(change)} "
-    )
-    if owed > 0 {
-      shortfalls.add("{picker.name} total {dollars(owed)} {dollars(below)} ")
-    }
-
-    all_owed += owed
-    all_below += below
+    report.add("Gross pay {times(account.whole)} {payslip_amounts(account.periods, in_cash)} ")
   }
 
-  if all_owed == 0 { return [payslips, compare, "No shortfalls.", cash_payslips] }
-  total = "Everyone total {dollars(all_owed)} {dollars(all_below)}"
-  shortfalls = "Picker Period Paid Due Owed Below guarantee {shortfalls}{total}"
-  [payslips, compare, shortfalls, cash_payslips]
+  report
 }
 
-pub fn expected_warnings(orchard: model.Orchard) -> Text {
-  absent = model.Picker.all.filter(
+fn payslip_amounts(periods: [WorkedPeriod], in_cash: Bool) -> Text {
+  pay = sum(periods.map(period => period.slip.pay))
+  if not in_cash { return pay_amounts(pay) }
+
+  total = periods.sum(period => period.slip.total_in_cash())
+  amounts([pay.bins, pay.breaks, pay.top_up, total - pay.total(), total])
+}
+
+pub fn compare(accounts: [Account]) -> Text {
+  var report = "Picker Bins Breaks Top-up Total "
+  for account in accounts {
+    (older, now) = (account.older, sum(account.periods.map(period => period.slip.pay)))
+    change = Pay {
+      bins: now.bins - older.bins,
+      breaks: now.breaks - older.breaks,
+      top_up: now.top_up - older.top_up,
+    }
+
+    report.add("{account.picker.name} older {pay_amounts(older)} ")
+    report.add("new {pay_amounts(now)} change {pay_amounts(change)} ")
+  }
+
+  report
+}
+
+pub fn shortfalls(accounts: [Account]) -> Text {
+  var rows = "", everyones = List<WorkedPeriod>()
+  for account in accounts {
+    underpaid = account.periods.filter(period => period.paid < period.slip.pay.total())
+    if underpaid.is_empty() { continue }
+
+    for period in underpaid {
+      paid_and_due = amounts([period.paid, period.slip.pay.total()])
+      rows.add("{account.picker.name} {period.title} {paid_and_due} {owed_amounts([period])} ")
+    }
+
+    rows.add("{account.picker.name} total {owed_amounts(underpaid)} ")
+    everyones.append(underpaid)
+  }
+
+  if everyones.is_empty() { return "No shortfalls." }
+  "Picker Period Paid Due Owed Below guarantee {rows}Everyone total {owed_amounts(everyones)}"
+}
+
+fn owed_amounts(underpaid: [WorkedPeriod]) -> Text {
+  owed = underpaid.sum(period => period.slip.pay.total() - period.paid)
+  below_guarantee = underpaid.sum(period => max(period.slip.guaranteed - period.paid, 0))
+  amounts([owed, below_guarantee])
+}
+
+// What goes to standard error beside a report of pay.
+pub fn warnings(orchard: Orchard) -> Text {
+  absent = Picker.all.filter(
     picker => orchard.changes.any(change => change.picker == picker)
       and not orchard.shifts.any(shift => shift.picker == picker)
   )

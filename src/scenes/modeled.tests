@@ -1,7 +1,7 @@
 // Checks all four reports against the slow model, on generated records.
 import server/scenarios { run_command, write_file }
 import ../model { dollars }
-import ../model_reports { expected_reports, expected_shares, expected_warnings }
+import ../model_reports as expected
 import ../orchards { NewRate, Plan }
 import ../periods { Length }
 import ./tool { with_tool }
@@ -34,21 +34,25 @@ fn expect_as_modeled(orchard: model.Orchard, length: Length, older: Length, star
 
   periods = orchard.periods(days_in(length), first_day)
   runs = orchard.periods(days_in(older), first_day)
-  expected = expected_reports(orchard, length.name, periods, runs)
-  warnings = expected_warnings(orchard)
+  accounts = expected.accounts(orchard, periods, runs)
+  warnings = expected.warnings(orchard)
   with_tool(() => {
     write_file("shifts", orchard.shifts_file())
     write_file("bins", orchard.bins_file())
     write_file("rates", orchard.rates_file())
-    expect_words("shares shifts bins", expected_shares(orchard))
-    expect_words("payslips shifts bins {terms}", expected[0], warnings)
-    expect_words("compare shifts bins {terms} --older-period {older.name}", expected[1], warnings)
+    expect_words("shares shifts bins", expected.shares(orchard))
+
+    payslips = "payslips shifts bins {terms}"
+    expect_words(payslips, expected.payslips(accounts, length.name, in_cash: false), warnings)
     expect_words(
-      "shortfalls shifts bins {terms} --older-period {older.name}",
-      expected[2],
+      "{payslips} --cash",
+      expected.payslips(accounts, length.name, in_cash: true),
       warnings,
     )
-    expect_words("payslips shifts bins {terms} --cash", expected[3], warnings)
+
+    past = "shifts bins {terms} --older-period {older.name}"
+    expect_words("compare {past}", expected.compare(accounts), warnings)
+    expect_words("shortfalls {past}", expected.shortfalls(accounts), warnings)
   })
 }
 
