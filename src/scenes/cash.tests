@@ -212,3 +212,37 @@ test "in cash, a total goes up if the nearest ten cents is below the guarantee" 
     expect_report("payslips shifts bins --rates rates --cash", report)
   })
 }
+
+test "in cash, a day that's topped up can be rounded up by nine cents" with scenarios {
+  report = """
+    Payslip for Ana
+    Guaranteed $24.01 an hour, checked each day
+    Date        Worked  Rest   Bins  Breaks  Top-up  Rounding  Total
+    2027-03-01    1:00  0:00   0.00    0.00   24.01      0.09  24.10
+    2027-03-02    0:30  0:00  17.34    0.00    0.00     -0.04  17.30
+    Gross pay     1:30  0:00  17.34    0.00   24.01      0.05  41.40
+
+    Payslip for Ben
+    Guaranteed $24.01 an hour, checked each day
+    Date        Worked  Rest   Bins  Breaks  Top-up  Rounding  Total
+    2027-03-02    0:30  0:00  17.33    0.00    0.00     -0.03  17.30
+    Gross pay     0:30  0:00  17.33    0.00    0.00     -0.03  17.30
+
+    Payslip for Cai
+    Guaranteed $24.01 an hour, checked each day
+    Date        Worked  Rest   Bins  Breaks  Top-up  Rounding  Total
+    2027-03-02    0:30  0:00  17.33    0.00    0.00     -0.03  17.30
+    Gross pay     0:30  0:00  17.33    0.00    0.00     -0.03  17.30
+    """
+
+  with_tool(() => {
+    write_records(
+      [
+        "Ana,N,2027-03-01,7:00,8:00", "Ana,N,2027-03-02,7:00,7:30", "Ben,N,2027-03-02,7:00,7:30",
+        "Cai,N,2027-03-02,7:00,7:30",
+      ],
+      ["1,premium,N,2027-03-02,7:00,7:30,"],
+    )
+    expect_report("payslips shifts bins --rate 24.01 --cash", report)
+  })
+}

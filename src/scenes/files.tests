@@ -223,3 +223,44 @@ test "a Turkish name has one payslip and its own rate, and macrons still count" 
     expect_report("payslips shifts bins --rates rates", report)
   })
 }
+
+test "a ticket that's listed again, even in capitals, is a wrong record" with scenarios {
+  with_tool(() => {
+    write_records(
+      ["Ana,N,2027-03-01,7:00,12:00", "Ben,S,2027-03-02,7:00,12:00"],
+      [
+        "a1,juice,N,2027-03-01,7:00,8:00,", "2,juice,N,2027-03-01,8:00,9:00,",
+        "A1,local,N,2027-03-01,9:00,10:00,",
+      ],
+    )
+    expect_failure("shares shifts bins", 1, "bins:4: bin A1 is already listed (line 2)")
+  })
+}
+
+test "a grade with no price is a wrong record" with scenarios {
+  with_tool(() => {
+    write_records(
+      ["Ana,N,2027-03-01,7:00,12:00", "Ben,S,2027-03-02,7:00,12:00"],
+      ["1,juice,N,2027-03-01,7:00,8:00,", "2,gold,N,2027-03-01,8:00,9:00,"],
+    )
+    expect_failure(
+      "payslips shifts bins --rate 24",
+      1,
+      "bins:3: the grade gold has no price (these do: premium, export, local, juice)",
+    )
+  })
+}
+
+test "a bin that nobody in its crew finished is a wrong record" with scenarios {
+  with_tool(() => {
+    write_records(
+      ["Ana,N,2027-03-01,7:00,12:00", "Ben,S,2027-03-02,7:00,12:00"],
+      ["1,juice,N,2027-03-01,7:00,8:00,", "2,local,N,2027-03-01,11:00,8:00,2027-03-02"],
+    )
+    expect_failure(
+      "compare shifts bins --rate 24",
+      1,
+      "bins:3: nobody in crew N worked on bin 2 on 2027-03-02",
+    )
+  })
+}

@@ -173,3 +173,23 @@ test "daily older runs each have their own day's general rate" with scenarios {
     expect_report("compare shifts bins --rates rates --period week --older-period day", report)
   })
 }
+
+test "a fortnightly run is divided among its weeks" with scenarios {
+  report = """
+    Picker    Period                     Paid    Due   Owed  Below guarantee
+    Ana       2027-03-08 to 2027-03-14  44.00  76.00  32.00            32.00
+    Ana       total                                   32.00            32.00
+    Everyone  total                                   32.00            32.00
+    """
+
+  with_tool(() => {
+    write_records(
+      ["Ana,N,2027-03-01,7:00,8:00", "Ana,N,2027-03-08,7:00,10:00"],
+      ["1,premium,N,2027-03-01,7:00,8:00,"],
+    )
+    expect_report(
+      "shortfalls shifts bins --rate 24 --period week --older-period fortnight --period-start 2027-03-01",
+      report,
+    )
+  })
+}

@@ -222,3 +222,27 @@ test "a night across a rise has each date's work and breaks at that date's guara
     expect_report("payslips shifts bins --rates rates --period week", report)
   })
 }
+
+test "a shift has the minutes that really passed when the clocks changed" with scenarios {
+  report = """
+    Payslip for Ana
+    Guaranteed $24.00 an hour, checked each day
+    Date        Worked  Rest   Bins  Breaks  Top-up   Total
+    2027-04-04    6:30  0:20  52.00    8.00  104.00  164.00
+    Gross pay     6:30  0:20  52.00    8.00  104.00  164.00
+
+    Payslip for Ben
+    Guaranteed $24.00 an hour, checked each day
+    Date        Worked  Rest  Bins  Breaks  Top-up  Total
+    2027-09-26    1:59  0:00  0.00    0.00   47.60  47.60
+    Gross pay     1:59  0:00  0.00    0.00   47.60  47.60
+    """
+
+  with_tool(() => {
+    write_records(
+      ["Ana,N,2027-04-04,0:30,6:00", "Ben,N,2027-09-26,1:00,3:59"],
+      ["1,premium,N,2027-04-04,1:00,4:00,"],
+    )
+    expect_report("payslips shifts bins --rate 24", report)
+  })
+}
