@@ -2,9 +2,10 @@
 import time { Date }
 import ./bins { Bin, SharedBin }
 import ./money { Price }
+import ./names { Spellings }
 import ./older { Older }
 import ./rates { Rates, Row, everyone }
-import ./sheets { Mistake, OptionalColumn, Sheet, Spellings }
+import ./sheets { Mistake, OptionalColumn, Sheet }
 import ./timesheet { Clash, Shift, Timesheet }
 
 pub fn read_timesheet(text: Str) -> Timesheet {
@@ -74,7 +75,7 @@ pub fn read_bins(text: Str, worked: Timesheet) -> List<SharedBin> {
     invariant every bin in listed { is_older_price(bin.grade, bin.price) }
 
     ticket = sheet.text("bin")
-    first_line = lines_by_ticket.get_or_insert(sheets.name_key(ticket), sheet.line())
+    first_line = lines_by_ticket.get_or_insert(names.key(ticket), sheet.line())
     if first_line != sheet.line() {
       fail sheet.mistake("bin {ticket} is already listed (line {first_line})")
     }
