@@ -1,6 +1,7 @@
 // Reads the orchard's files: the timesheet, the bins and the rates.
 import time { Date }
 import ./bins { Bin, SharedBin }
+import ./clocks { LocalClock }
 import ./money { Price }
 import ./names { Spellings }
 import ./older { Older }
@@ -9,6 +10,7 @@ import ./sheets { Mistake, OptionalColumn, Sheet }
 import ./timesheet { Clash, Shift, Timesheet }
 
 pub fn read_timesheet(text: Str) -> Timesheet {
+  clock = LocalClock.new()
   var sheet = Sheet.open(text, ["picker", "crew", "date", "start", "end"])
   var pickers = Spellings.new(), crews = Spellings.new(), shifts = List<Shift>()
   while sheet.next() {
@@ -17,8 +19,8 @@ pub fn read_timesheet(text: Str) -> Timesheet {
       picker: pickers.of(sheet.text("picker")),
       crew: crews.of(sheet.text("crew")),
       date,
-      midnight: sheet.midnight(date),
-      span: sheet.span(date, date),
+      midnight: clock.midnight(date),
+      span: sheet.span(date, date, clock),
       line: sheet.line(),
     })
   }
@@ -68,6 +70,7 @@ pub fn read_bins(text: Str, worked: Timesheet) -> List<SharedBin> {
     advice: `head the finishing dates "end_date", or add an empty column of that name`,
   }
 
+  clock = LocalClock.new()
   var sheet = Sheet.open(text, ["bin", "grade", "crew", "date", "start", "end"], end_date)
   var listed = List<Bin>(), lines_by_ticket = Map<Text, Int>(), prices = Map<Text, Price>()
   while sheet.next() {
@@ -96,7 +99,7 @@ pub fn read_bins(text: Str, worked: Timesheet) -> List<SharedBin> {
       crew: crews.of(sheet.text("crew")),
       first_day,
       last_day,
-      span: sheet.span(first_day, last_day),
+      span: sheet.span(first_day, last_day, clock),
       line: sheet.line(),
     })
   }

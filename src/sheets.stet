@@ -1,9 +1,9 @@
-// Reads the names, dates, times and rates in a CSV file, and says which line a mistake is on.
+// Reads a CSV file a row at a time, and its cells by their headings. A mistake says which line it
+// is on.
 import csv
-import time { Date, TimeOfDay }
-import tzdata
+import time { Date }
 import unicode
-import zone { LocalTime, Zone }
+import ./clocks { LocalClock }
 import ./money { HourlyRate, Money }
 import ./names
 import ./spans { Minute, Span }
@@ -20,7 +20,6 @@ pub type Sheet {
   headings: List<Text>,
   required: [Str],
   left_out: OptionalColumn?,
-  zone: Zone,
 }
 
 // The headings are the first row that isn't blank. The file may have other columns too, and in any
@@ -41,7 +40,6 @@ pub fn Sheet.open(text: Str, columns: [Str], optional: OptionalColumn? = none) -
     headings,
     required: columns,
     left_out: if has_optional { none } else { optional },
-    zone: tzdata.load("Pacific/Auckland") else panic("tzdata has New Zealand"),
   }
 }
 
@@ -143,40 +141,21 @@ pub fn Sheet.rate(self, column: Str) -> HourlyRate {
   fail @mistake("{column} should be dollars an hour such as 23.95, but is \"{text}\"")
 }
 
-// Reads the columns start and end, which are New Zealand clock times on these two dates.
-pub fn Sheet.span(self, first_day: Date, last_day: Date) -> Span {
-  start = @minute("start", first_day)
-  end = @minute("end", last_day)
+// Reads the columns start and end, which are times on these two dates.
+pub fn Sheet.span(self, first_day: Date, last_day: Date, clock: LocalClock) -> Span {
+  start = @minute("start", first_day, clock)
+  end = @minute("end", last_day, clock)
   if end <= start { fail @mistake("the end isn't after the start") }
   Span { start, end }
 }
 
-// The minute when a date begins in New Zealand.
-pub fn Sheet.midnight(self, date: Date) -> Minute {
-  @zone.start_of_day(date).seconds().floor_div(60)
-}
-
-fn Sheet.minute(self, column: Str, date: Date) -> Minute {
+fn Sheet.minute(self, column: Str, date: Date, clock: LocalClock) -> Minute {
   text = @text(column)
-  local = local_time(date, text)
-    else fail @mistake("{column} should be a time such as 07:30, but is \"{text}\"")
-
-  match @zone.to_moment(local) {
-    :unique(moment) => moment.seconds().floor_div(60)
-    :ambiguous(_, _) => fail @mistake("{text} came twice on {date}, when the clocks went back")
-    :skipped(_, _) => fail @mistake("there was no {text} on {date}, when the clocks went forward")
-  }
-}
-
-fn local_time(date: Date, text: Str) -> LocalTime? {
-  (hours, some(minutes)) = text.cut(':') else return none
-  if hours.size > 2 or minutes.size != 2 { return none }
-  if text == "24:00" {
-    return LocalTime { date: try date.plus_days(1), time: TimeOfDay.from_ms_since_midnight(0) }
-  }
-
-  LocalTime {
-    date,
-    time: try TimeOfDay.of(try hours.parse_digits(10), try minutes.parse_digits(10), 0),
+  clock.minute(date, text) catch problem {
+    fail @mistake(match problem {
+      :unreadable => "{column} should be a time such as 07:30, but is \"{text}\""
+      :came_twice => "{text} came twice on {date}, when the clocks went back"
+      :skipped => "there was no {text} on {date}, when the clocks went forward"
+    })
   }
 }

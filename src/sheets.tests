@@ -4,7 +4,7 @@ fn read(row: Str) -> Text {
     var sheet = Sheet.open("date,start,end\n{row}\n", ["date", "start", "end"])
     expect sheet.next()
     date = sheet.date("date")
-    "{sheet.span(date, date).minutes()}"
+    "{sheet.span(date, date, LocalClock.new()).minutes()}"
   } catch mistake {
     mistake.message
   }
@@ -13,6 +13,10 @@ fn read(row: Str) -> Text {
 test read {
   "2027-03-01, 7:00 ,09:30"    => "150"
   "2027-03-01,23:00,24:00"     => "60"
+  "2027-04-04,01:00,04:00"     => "240"
+  "2027-09-26,01:00,04:00"     => "120"
+  "2027-04-04,02:30,04:00"     => "02:30 came twice on 2027-04-04, when the clocks went back"
+  "2027-09-26,02:30,04:00"     => "there was no 02:30 on 2027-09-26, when the clocks went forward"
   "2027-03-01,09:00,09:00"     => "the end isn't after the start"
   "2027-03-01,22:00,02:00"     => "the end isn't after the start"
   "2027-03-01,09:00,"          => "end is blank"
@@ -22,26 +26,6 @@ test read {
   "2027-03-01,\u{1b}[2J,10:00" => "start has a control character in it"
   "2027-02-29,09:00,10:00"     => `date should be a date such as 2027-03-01, but is "2027-02-29"`
   "9999-12-31,09:00,10:00"     => `date should be a date such as 2027-03-01, but is "9999-12-31"`
-}
-
-test "minutes are those that really passed when the clocks changed" {
-  expect read("2027-04-04,01:00,04:00") == "240"
-  expect read("2027-09-26,01:00,04:00") == "120"
-  expect read("2027-04-04,02:30,04:00")
-    == "02:30 came twice on 2027-04-04, when the clocks went back"
-  expect read("2027-09-26,02:30,04:00")
-    == "there was no 02:30 on 2027-09-26, when the clocks went forward"
-}
-
-// Shares are found by date, so they rely on a shift's minutes lying within its own day.
-test "each day ends at the minute when the next begins" {
-  dates = Date { year: 2026, month: 1, day: 1 }.through(Date { year: 2029, month: 1, day: 1 })
-  var sheet = Sheet.open("start,end\n0:00,24:00\n", ["start", "end"])
-  expect sheet.next()
-
-  days = dates.map(date => sheet.span(date, date))
-  for at in 1..days.size { expect days[at - 1].end == days[at].start }
-  for at, date in dates { expect sheet.midnight(date) == days[at].start }
 }
 
 test "a column that's there twice is a mistake" {
