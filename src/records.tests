@@ -1,7 +1,7 @@
 import csv
 import glue
 import unicode
-import ./samples { rate }
+import ./samples { Blank, rate }
 
 const shifts = """
   picker,crew,date,start,end
@@ -272,13 +272,6 @@ test "the first line with no general rate is refused, even if its picker has the
 // A cell in a column that isn't read.
 type Aside = blank(Blank) | remark(Remark) | mark(Visible)
 type Visible = Char where not it.is_space() and not unicode.is_default_ignorable(it)
-
-table Blank | text: Str {
-  empty     | ""
-  space     | " "
-  tab       | "\t"
-  invisible | "\u{a0}\u{200b}"
-}
 
 table Remark    | text: Str {
   picker        | "Ana"

@@ -40,3 +40,11 @@ pub fn bin(price: Price, crew: Str, day: Int, start: Int, end: Int) -> Bin {
 pub fn rate(picker: Str, day: Int, dollars: HourlyRate) -> Row {
   Row { picker, from: march(day), rate: dollars }
 }
+
+// What a cell can hold and still be blank.
+pub table Blank | text: Str {
+  empty         | ""
+  space         | " "
+  tab           | "\t"
+  invisible     | "\u{a0}\u{200b}"
+}

@@ -1,16 +1,35 @@
-// The minutes in a row of date, start and end, or what's wrong with it.
-fn read(row: Str) -> Text {
+import ./samples { Blank }
+
+// Each row's line and what `read` finds in it, or else just the line of the mistake and what it is.
+fn read_rows(
+  text: Str,
+  columns: [Str],
+  read: fn(Sheet) -> Text fails Mistake,
+) -> List<(Int, Text)> {
   {
-    var sheet = Sheet.open("date,start,end\n{row}\n", ["date", "start", "end"])
-    expect sheet.next()
-    date = sheet.date("date")
-    "{sheet.span(date, date, LocalClock.new()).minutes()}"
+    var sheet = Sheet.open(text, columns), rows = List<(Int, Text)>()
+    while sheet.next() { rows.push((sheet.line(), read(sheet))) }
+    rows
   } catch mistake {
-    mistake.message
+    [(mistake.line, mistake.message)]
   }
 }
 
-test read {
+fn read_dates(text: Str) -> List<(Int, Text)> {
+  read_rows(text, ["date"], sheet => "{sheet.date("date")}")
+}
+
+// The minutes in a row of date, start and end, or what's wrong with it.
+fn read_minutes(row: Str) -> Text {
+  found = read_rows("date,start,end\n{row}\n", ["date", "start", "end"], sheet => {
+    date = sheet.date("date")
+    "{sheet.span(date, date, LocalClock.new()).minutes()}"
+  })
+
+  found[0].1
+}
+
+test read_minutes {
   "2027-03-01, 7:00 ,09:30"    => "150"
   "2027-03-01,23:00,24:00"     => "60"
   "2027-04-04,01:00,04:00"     => "240"
@@ -50,36 +69,28 @@ test "a missing column is a mistake, even with no rows" {
   expect Sheet.open(each("", "crew\n", " \n,,\n"), ["picker"]) fails Mistake { line: 1, .. }
 }
 
-// What a cell in the column picker is read as, or what's wrong with it.
-fn read_picker(cell: Str) -> Text {
-  {
-    var sheet = Sheet.open("picker,crew\n\"{cell}\",North\n", ["picker"])
-    expect sheet.next()
-    sheet.text("picker")
-  } catch mistake {
-    mistake.message
-  }
-}
-
 test "a cell is blank if it has only what names ignore" {
   for code in 0..=0x10ffff {
     char = Char.of(u32(code)) else continue
     if names.key("{char}").is_empty() {
-      expect read_picker("{char}") == "picker is blank"
-      expect read_picker(" {char} \u{200b}") == "picker is blank"
+      for cell in ["{char}", " {char} \u{200b}"] {
+        text = "picker,crew\n\"{cell}\",North\n"
+        expect read_rows(text, ["picker"], sheet => sheet.text("picker"))
+          == [(2, "picker is blank")]
+      }
     }
   }
 }
 
-type Blanks = List<Blank> where it.size > 0
+type BlankRow = List<BlankCell> where it.size > 0
+type BlankCell = bare(Blank) | quoted(Blank) | two_lines
 
-table Blank | typed: Str {
-  empty     | ""
-  space     | " "
-  tab       | "\t"
-  invisible | "\u{a0}\u{200b}"
-  quoted    | `""`
-  two_lines | "\" \n\""
+fn BlankCell.typed(self) -> Text {
+  match self {
+    :bare(blank) => blank.text
+    :quoted(blank) => "\"{blank.text}\""
+    :two_lines => "\" \n\""
+  }
 }
 
 // A good file, and one with each kind of mistake that has a line.
@@ -94,19 +105,8 @@ table Sample      | rows: Str {
   stray_quote     | "date,note;2027-03-01,wet;2027-03-02,we\"t"
 }
 
-// Each row's line and date, or else just the line of the mistake and what it is.
-fn read_dates(text: Str) -> List<(Int, Text)> {
-  {
-    var sheet = Sheet.open(text, ["date"]), dates = List<(Int, Text)>()
-    while sheet.next() { dates.push((sheet.line(), "{sheet.date("date")}")) }
-    dates
-  } catch mistake {
-    [(mistake.line, mistake.message)]
-  }
-}
-
 test "blank rows change nothing but the lines' numbers, whatever their cells and places" (
-  blank_rows: [(u8, Blanks)],
+  blank_rows: [(u8, BlankRow)],
   has_crlf: Bool,
   has_last_ending: Bool,
 ) {
@@ -117,7 +117,7 @@ test "blank rows change nothing but the lines' numbers, whatever their cells and
     for at in 0..=rows.size {
       for (place, cells) in blank_rows {
         if Int(place) % (rows.size + 1) == at {
-          text.add("{cells.map(cell => cell.typed).join(",")}{ending}")
+          text.add("{cells.map(cell => cell.typed()).join(",")}{ending}")
         }
       }
 
