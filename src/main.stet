@@ -6,6 +6,7 @@ import system
 import time { Date }
 import ./bins { SharedBin }
 import ./comparisons { Comparison }
+import ./csv_files { Mistake }
 import ./money { HourlyRate }
 import ./past_pay { Runs }
 import ./periods { Calendar, Length }
@@ -13,7 +14,6 @@ import ./rates { Rates }
 import ./records
 import ./reports
 import ./run_rates { RunRates }
-import ./sheets { Mistake }
 import ./timesheet { Timesheet }
 import ./top_ups { PeriodPay }
 

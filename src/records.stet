@@ -2,26 +2,26 @@
 import time { Date }
 import ./bins { Bin, SharedBin }
 import ./clocks { LocalClock }
+import ./csv_files { CsvFile, Mistake, OptionalColumn }
 import ./money { Price }
 import ./names { Spellings }
 import ./older { Older }
 import ./rates { Rates, Row, everyone }
-import ./sheets { Mistake, OptionalColumn, Sheet }
 import ./timesheet { Clash, Shift, Timesheet }
 
 pub fn read_timesheet(text: Str) -> Timesheet {
   clock = LocalClock.new()
-  var sheet = Sheet.open(text, ["picker", "crew", "date", "start", "end"])
+  var file = CsvFile.open(text, ["picker", "crew", "date", "start", "end"])
   var pickers = Spellings.new(), crews = Spellings.new(), shifts = List<Shift>()
-  while sheet.next() {
-    date = sheet.date("date")
+  while file.next_row() {
+    date = file.date("date")
     shifts.push(Shift {
-      picker: pickers.of(sheet.text("picker")),
-      crew: crews.of(sheet.text("crew")),
+      picker: pickers.of(file.text("picker")),
+      crew: crews.of(file.text("crew")),
       date,
       midnight: clock.midnight(date),
-      span: sheet.span(date, date, clock),
-      line: sheet.line(),
+      span: file.span(date, date, clock),
+      line: file.line(),
     })
   }
 
@@ -41,9 +41,9 @@ spec fn is_older_price(grade: Str, price: Price) -> Bool {
 }
 
 // Prices each bin by the older module, and shares it among those who worked on it.
-pub fn read_bins(text: Str, worked: Timesheet) -> List<SharedBin> {
+pub fn read_bins(text: Str, sheet: Timesheet) -> List<SharedBin> {
   claim if succeeds {
-    every shared in result { shared.follows(worked.shifts) }
+    every shared in result { shared.follows(sheet.shifts) }
   }
 
   // Each bin has the price that the older module gave for its own grade.
@@ -59,11 +59,11 @@ pub fn read_bins(text: Str, worked: Timesheet) -> List<SharedBin> {
       }
     }
   } by {
-    bins.every_share_is_for_an_open_day(shared, worked.shifts)
+    bins.every_share_is_for_an_open_day(shared, sheet.shifts)
   }
 
   var crews = Spellings.new()
-  for shift in worked.shifts { _ = crews.of(shift.crew) }
+  for shift in sheet.shifts { _ = crews.of(shift.crew) }
 
   end_date = OptionalColumn {
     heading: "end_date",
@@ -71,23 +71,23 @@ pub fn read_bins(text: Str, worked: Timesheet) -> List<SharedBin> {
   }
 
   clock = LocalClock.new()
-  var sheet = Sheet.open(text, ["bin", "grade", "crew", "date", "start", "end"], end_date)
+  var file = CsvFile.open(text, ["bin", "grade", "crew", "date", "start", "end"], end_date)
   var listed = List<Bin>(), lines_by_ticket = Map<Text, Int>(), prices = Map<Text, Price>()
-  while sheet.next() {
+  while file.next_row() {
     invariant every known, price in prices { is_older_price(known, price) }
     invariant every bin in listed { is_older_price(bin.grade, bin.price) }
 
-    ticket = sheet.text("bin")
-    first_line = lines_by_ticket.get_or_insert(names.key(ticket), sheet.line())
-    if first_line != sheet.line() {
-      fail sheet.mistake("bin {ticket} is already listed (line {first_line})")
+    ticket = file.text("bin")
+    first_line = lines_by_ticket.get_or_insert(names.key(ticket), file.line())
+    if first_line != file.line() {
+      fail file.mistake("bin {ticket} is already listed (line {first_line})")
     }
 
-    grade = sheet.text("grade")
-    first_day = sheet.date("date")
-    last_day = if sheet.is_blank("end_date") { first_day } else { sheet.date("end_date") }
+    grade = file.text("grade")
+    first_day = file.date("date")
+    last_day = if file.is_blank("end_date") { first_day } else { file.date("end_date") }
     if last_day.day_number() - first_day.day_number() > bins.max_days_open {
-      fail sheet.mistake(
+      fail file.mistake(
         "end_date {last_day} is more than {bins.max_days_open} days after date {first_day}"
       )
     }
@@ -95,16 +95,16 @@ pub fn read_bins(text: Str, worked: Timesheet) -> List<SharedBin> {
     listed.push(Bin {
       ticket,
       grade,
-      price: prices.get_or_insert_by(grade, () => price_of(grade, sheet)),
-      crew: crews.of(sheet.text("crew")),
+      price: prices.get_or_insert_by(grade, () => price_of(grade, file)),
+      crew: crews.of(file.text("crew")),
       first_day,
       last_day,
-      span: sheet.span(first_day, last_day, clock),
-      line: sheet.line(),
+      span: file.span(first_day, last_day, clock),
+      line: file.line(),
     })
   }
 
-  bins.share_all(listed, worked) catch idle {
+  bins.share_all(listed, sheet) catch idle {
     fail Mistake {
       line: idle.bin.line,
       message: "nobody in crew {idle.bin.crew} worked on bin {idle.bin.ticket} on {idle.date}",
@@ -112,51 +112,47 @@ pub fn read_bins(text: Str, worked: Timesheet) -> List<SharedBin> {
   }
 }
 
-fn price_of(grade: Str, sheet: Sheet) -> Price {
+fn price_of(grade: Str, file: CsvFile) -> Price {
   Older.bin_price(grade) catch older.UnknownGrade(unknown) {
-    fail sheet.mistake("the grade {grade} has no price (these do: {unknown.known.join(", ")})")
+    fail file.mistake("the grade {grade} has no price (these do: {unknown.known.join(", ")})")
   }
 }
 
 // Its pickers are spelled as the timesheet spells them.
-pub fn read_rates(text: Str, worked: Timesheet) -> Rates {
+pub fn read_rates(text: Str, sheet: Timesheet) -> Rates {
   var pickers = Spellings.new()
-  for own in timesheet.by_picker(worked.shifts) { _ = pickers.of(own[0].picker) }
+  for own in timesheet.by_picker(sheet.shifts) { _ = pickers.of(own[0].picker) }
 
   picker_column = OptionalColumn {
     heading: "picker",
     advice: `head the pickers' column "picker", or add an empty one`,
   }
 
-  var sheet = Sheet.open(text, ["from", "rate"], picker_column)
+  var file = CsvFile.open(text, ["from", "rate"], picker_column)
   var rows = List<Row>(), lines = Map<(Text, Date), Int>()
-  while sheet.next() {
+  while file.next_row() {
     invariant every row in rows { lines.has((row.picker, row.from)) }
 
-    picker: Text = if sheet.is_blank("picker") {
-      everyone
-    } else {
-      pickers.of(sheet.text("picker"))
-    }
+    picker: Text = if file.is_blank("picker") { everyone } else { pickers.of(file.text("picker")) }
 
-    from = sheet.date("from")
+    from = file.date("from")
     if lines.get((picker, from)) is some(first_line) {
       whose: Text = if picker == everyone { "a general rate" } else { "a rate for {picker}" }
-      fail sheet.mistake("there's already {whose} from {from} (line {first_line})")
+      fail file.mistake("there's already {whose} from {from} (line {first_line})")
     }
 
-    lines[(picker, from)] = sheet.line()
-    rows.push(Row { picker, from, rate: sheet.rate("rate") })
+    lines[(picker, from)] = file.line()
+    rows.push(Row { picker, from, rate: file.rate("rate") })
   }
 
   Rates.new(rows)
 }
 
 // Fails with the timesheet's first line whose date has no general rate yet.
-pub fn check_covered(worked: Timesheet, rates: Rates) {
-  claim succeeds == rates.cover(worked.shifts)
+pub fn check_covered(sheet: Timesheet, rates: Rates) {
+  claim succeeds == rates.cover(sheet.shifts)
 
-  uncovered = worked.shifts.filter(shift => rates.general(shift.date) is none)
+  uncovered = sheet.shifts.filter(shift => rates.general(shift.date) is none)
   if uncovered.min_by(shift => shift.line) is some(first) {
     fail Mistake { line: first.line, message: "there's no general rate yet on {first.date}" }
   }

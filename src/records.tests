@@ -226,14 +226,14 @@ test "rates are read as the other files are, with the timesheet's spellings" {
 }
 
 test "rates need the columns from and rate, but not picker" {
-  worked = read_timesheet(shifts)
-  expect read_rates("from,rate\n2027-03-01,24", worked).rows == [rate(everyone, 1, 24.00)]
-  expect read_rates("date,rate", worked) fails Mistake {
+  sheet = read_timesheet(shifts)
+  expect read_rates("from,rate\n2027-03-01,24", sheet).rows == [rate(everyone, 1, 24.00)]
+  expect read_rates("date,rate", sheet) fails Mistake {
     line: 1,
     message: "there's no column named from",
   }
 
-  expect read_rates("from,pay", worked) fails Mistake {
+  expect read_rates("from,pay", sheet) fails Mistake {
     line: 1,
     message: "there's no column named rate",
   }
@@ -261,9 +261,9 @@ test "nobody has two rates from one date, even if they agree" {
 }
 
 test "the first line with no general rate is refused, even if its picker has their own" {
-  worked = read_timesheet("{shifts}\nAbe,North,2027-02-01,07:00,08:00")
-  check_covered(worked, rates_from("2027-02-01,24,"))
-  expect check_covered(worked, rates_from("2027-03-02,24,\n2027-01-01,26,Ana")) fails Mistake {
+  sheet = read_timesheet("{shifts}\nAbe,North,2027-02-01,07:00,08:00")
+  check_covered(sheet, rates_from("2027-02-01,24,"))
+  expect check_covered(sheet, rates_from("2027-03-02,24,\n2027-01-01,26,Ana")) fails Mistake {
     line: 2,
     message: "there's no general rate yet on 2027-03-01",
   }
@@ -334,8 +334,8 @@ fn expect_nothing_ignored<T: Equal + Owned>(
 
 test "rates with no picker column are never read with anything ignored" (extras: [Extra]) {
   lines = ["from,rate", "2027-03-01,23.95", "2027-03-02,19.16", "2027-03-03,24.50"]
-  worked = read_timesheet(shifts)
-  expect_nothing_ignored(lines, "picker", extras, text => read_rates(text, worked).rows)
+  sheet = read_timesheet(shifts)
+  expect_nothing_ignored(lines, "picker", extras, text => read_rates(text, sheet).rows)
 }
 
 test "bins with no end_date column are never read with anything ignored" (extras: [Extra]) {
@@ -346,15 +346,15 @@ test "bins with no end_date column are never read with anything ignored" (extras
     "3,export,North,2027-03-02,07:00,08:00",
   ]
 
-  worked = read_timesheet(shifts)
-  expect_nothing_ignored(lines, "end_date", extras, text => read_bins(text, worked))
+  sheet = read_timesheet(shifts)
+  expect_nothing_ignored(lines, "end_date", extras, text => read_bins(text, sheet))
 }
 
 test "crews, tickets and headings count each form of i as one letter too" {
-  worked = read_timesheet("PİCKER,crew,date,start,end\nAna,Işık,2027-03-01,07:00,08:00")
+  sheet = read_timesheet("PİCKER,crew,date,start,end\nAna,Işık,2027-03-01,07:00,08:00")
   text = "bın,grade,crew,date,start,end\ni1,juice,IŞIK,2027-03-01,07:00,08:00"
-  expect read_bins(text, worked)[0].shares.map(share => share.work.picker) == ["Ana"]
-  expect read_bins("{text}\nİ1,juice,Işık,2027-03-01,07:00,08:00", worked) fails Mistake {
+  expect read_bins(text, sheet)[0].shares.map(share => share.work.picker) == ["Ana"]
+  expect read_bins("{text}\nİ1,juice,Işık,2027-03-01,07:00,08:00", sheet) fails Mistake {
     line: 3,
     message: "bin İ1 is already listed (line 2)",
   }

@@ -4,11 +4,11 @@ import ./samples { Blank }
 fn read_rows(
   text: Str,
   columns: [Str],
-  read: fn(Sheet) -> Text fails Mistake,
+  read: fn(CsvFile) -> Text fails Mistake,
 ) -> List<(Int, Text)> {
   {
-    var sheet = Sheet.open(text, columns), rows = List<(Int, Text)>()
-    while sheet.next() { rows.push((sheet.line(), read(sheet))) }
+    var file = CsvFile.open(text, columns), rows = List<(Int, Text)>()
+    while file.next_row() { rows.push((file.line(), read(file))) }
     rows
   } catch mistake {
     [(mistake.line, mistake.message)]
@@ -16,14 +16,14 @@ fn read_rows(
 }
 
 fn read_dates(text: Str) -> List<(Int, Text)> {
-  read_rows(text, ["date"], sheet => "{sheet.date("date")}")
+  read_rows(text, ["date"], file => "{file.date("date")}")
 }
 
 // The minutes in a row of date, start and end, or what's wrong with it.
 fn read_minutes(row: Str) -> Text {
-  found = read_rows("date,start,end\n{row}\n", ["date", "start", "end"], sheet => {
-    date = sheet.date("date")
-    "{sheet.span(date, date, LocalClock.new()).minutes()}"
+  found = read_rows("date,start,end\n{row}\n", ["date", "start", "end"], file => {
+    date = file.date("date")
+    "{file.span(date, date, LocalClock.new()).minutes()}"
   })
 
   found[0].1
@@ -48,25 +48,25 @@ test read_minutes {
 }
 
 test "a column that's there twice is a mistake" {
-  expect Sheet.open("picker,Picker\n", ["picker"]) fails Mistake {
+  expect CsvFile.open("picker,Picker\n", ["picker"]) fails Mistake {
     line: 1,
     message: "two columns have the same name",
   }
 }
 
 test "several columns may have a blank heading" {
-  var sheet = Sheet.open(",, , ,picker\n,,,,Ana\n", ["picker"])
-  expect sheet.next() and sheet.text("picker") == "Ana"
+  var file = CsvFile.open(",, , ,picker\n,,,,Ana\n", ["picker"])
+  expect file.next_row() and file.text("picker") == "Ana"
 }
 
 test "a spreadsheet's marks, headings and empty rows are accepted" {
-  var sheet = Sheet.open("\u{feff}Note, Picker\r\n,\r\nlate,\"Li, Mei\"\r\n", ["picker"])
-  expect sheet.next() and sheet.text("picker") == "Li, Mei" and sheet.line() == 3
-  expect not sheet.next()
+  var file = CsvFile.open("\u{feff}Note, Picker\r\n,\r\nlate,\"Li, Mei\"\r\n", ["picker"])
+  expect file.next_row() and file.text("picker") == "Li, Mei" and file.line() == 3
+  expect not file.next_row()
 }
 
 test "a missing column is a mistake, even with no rows" {
-  expect Sheet.open(each("", "crew\n", " \n,,\n"), ["picker"]) fails Mistake { line: 1, .. }
+  expect CsvFile.open(each("", "crew\n", " \n,,\n"), ["picker"]) fails Mistake { line: 1, .. }
 }
 
 test "a cell is blank if it has only what names ignore" {
@@ -75,8 +75,7 @@ test "a cell is blank if it has only what names ignore" {
     if names.key("{char}").is_empty() {
       for cell in ["{char}", " {char} \u{200b}"] {
         text = "picker,crew\n\"{cell}\",North\n"
-        expect read_rows(text, ["picker"], sheet => sheet.text("picker"))
-          == [(2, "picker is blank")]
+        expect read_rows(text, ["picker"], file => file.text("picker")) == [(2, "picker is blank")]
       }
     }
   }

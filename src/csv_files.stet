@@ -15,7 +15,7 @@ pub data Mistake { line: Int, message: Text }
 pub data OptionalColumn { heading: Str, advice: Str }
 
 // `left_out` is the optional column, if the file doesn't have it.
-pub type Sheet {
+pub type CsvFile {
   reader: csv.Reader,
   headings: List<Text>,
   required: [Str],
@@ -24,7 +24,7 @@ pub type Sheet {
 
 // The headings are the first row that isn't blank. The file may have other columns too, and in any
 // order.
-pub fn Sheet.open(text: Str, columns: [Str], optional: OptionalColumn? = none) -> Sheet {
+pub fn CsvFile.open(text: Str, columns: [Str], optional: OptionalColumn? = none) -> CsvFile {
   var reader = csv.reader(text, ',')
   headings: List<Text> = if next_filled_row(edit reader) { read_headings(reader) } else { [] }
   for column in columns {
@@ -35,7 +35,7 @@ pub fn Sheet.open(text: Str, columns: [Str], optional: OptionalColumn? = none) -
   }
 
   has_optional = optional is some(column) and headings.has(column.heading)
-  Sheet {
+  CsvFile {
     reader,
     headings,
     required: columns,
@@ -85,8 +85,8 @@ fn looks_blank(cell: Str) -> Bool {
   cell.chars.all(char => char.is_space() or unicode.is_default_ignorable(char))
 }
 
-// Moves to the next record, or returns false if none is left.
-pub fn Sheet.next(edit self) -> Bool {
+// Moves to the next row that isn't blank, or returns false if none is left.
+pub fn CsvFile.next_row(edit self) -> Bool {
   if not next_filled_row(edit @reader) { return false }
   if @reader.row.size != @headings.size {
     fail not_csv(csv.ParseError { line: @reader.line, kind: :wrong_cell_count })
@@ -97,7 +97,7 @@ pub fn Sheet.next(edit self) -> Bool {
   true
 }
 
-fn Sheet.refuse_ignored_cells(self) {
+fn CsvFile.refuse_ignored_cells(self) {
   column = @left_out else return
   for at, heading in @headings {
     if not @required.has(heading) and not looks_blank(@reader.row[at]) {
@@ -106,19 +106,19 @@ fn Sheet.refuse_ignored_cells(self) {
   }
 }
 
-pub fn Sheet.line(self) -> Int { @reader.line }
+pub fn CsvFile.line(self) -> Int { @reader.line }
 
-pub fn Sheet.mistake(self, message: Str) -> Mistake { Mistake { line: @line(), message } }
+pub fn CsvFile.mistake(self, message: Str) -> Mistake { Mistake { line: @line(), message } }
 
 // A column that the file doesn't have is blank.
-fn Sheet.cell(self, column: Str) -> Str {
+fn CsvFile.cell(self, column: Str) -> Str {
   at = @headings.find(column) else return ""
   @reader.row[at]
 }
 
-pub fn Sheet.is_blank(self, column: Str) -> Bool { looks_blank(@cell(column)) }
+pub fn CsvFile.is_blank(self, column: Str) -> Bool { looks_blank(@cell(column)) }
 
-pub fn Sheet.text(self, column: Str) -> Text {
+pub fn CsvFile.text(self, column: Str) -> Text {
   text = unicode.trim(@cell(column))
   if looks_blank(text) { fail @mistake("{column} is blank") }
   if text.chars.any(char => char.is_unsafe_to_print()) {
@@ -129,27 +129,27 @@ pub fn Sheet.text(self, column: Str) -> Text {
 }
 
 // The calendar's first and last years are refused, so that a whole period fits around any date.
-pub fn Sheet.date(self, column: Str) -> Date {
+pub fn CsvFile.date(self, column: Str) -> Date {
   text = @text(column)
   if Date.parse(text) is some(date) and 0 < date.year < 9999 { return date }
   fail @mistake("{column} should be a date such as 2027-03-01, but is \"{text}\"")
 }
 
-pub fn Sheet.rate(self, column: Str) -> HourlyRate {
+pub fn CsvFile.rate(self, column: Str) -> HourlyRate {
   text = @text(column)
   if Money.read(text) is some(amount) and HourlyRate.of(amount) is some(rate) { return rate }
   fail @mistake("{column} should be dollars an hour such as 23.95, but is \"{text}\"")
 }
 
 // Reads the columns start and end, which are times on these two dates.
-pub fn Sheet.span(self, first_day: Date, last_day: Date, clock: LocalClock) -> Span {
+pub fn CsvFile.span(self, first_day: Date, last_day: Date, clock: LocalClock) -> Span {
   start = @minute("start", first_day, clock)
   end = @minute("end", last_day, clock)
   if end <= start { fail @mistake("the end isn't after the start") }
   Span { start, end }
 }
 
-fn Sheet.minute(self, column: Str, date: Date, clock: LocalClock) -> Minute {
+fn CsvFile.minute(self, column: Str, date: Date, clock: LocalClock) -> Minute {
   text = @text(column)
   clock.minute(date, text) catch problem {
     fail @mistake(match problem {
