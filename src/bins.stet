@@ -106,8 +106,11 @@ fn SharedBin.new(bin: Bin, work: [Work]) -> SharedBin {
   }
 }
 
+// One crew on one date.
+type CrewDay = (Text, Date)
+
 // Each crew's shifts on each day, in order of picker. `shifts` is the whole timesheet.
-type Crews { by_day: Map<(Text, Date), List<Shift>>, shifts: [Shift] }
+type Crews { by_day: Map<CrewDay, List<Shift>>, shifts: [Shift] }
   claim timesheet.is_in_order(@shifts)
   claim every shift in @shifts { @by_day.has((shift.crew, shift.date)) }
   claim every key, group in @by_day {
@@ -125,13 +128,13 @@ fn work_within(span: Span, date: Date, shifts: [Shift]) -> List<Work> {
   proved require timesheet.is_in_order(shifts)
   claim is_work_within(result, span, date, shifts)
 
-  runs = timesheet.by_picker(shifts)
+  by_picker = timesheet.by_picker(shifts)
   var work = List<Work>()
-  for at, own in runs {
-    invariant at == runs.size or every part in work { part.picker < runs[at][0].picker }
+  for at, own in by_picker {
+    invariant at == by_picker.size or every part in work { part.picker < by_picker[at][0].picker }
     invariant every i in 0..at {
-      if minutes_within(span, runs[i][0].picker, shifts) > 0 {
-        any part in work { part.picker == runs[i][0].picker }
+      if minutes_within(span, by_picker[i][0].picker, shifts) > 0 {
+        any part in work { part.picker == by_picker[i][0].picker }
       }
     }
 

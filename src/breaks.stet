@@ -1,10 +1,9 @@
 // The paid rest breaks that each stretch of work earns, and the dates that they belong to.
 part proofs/breaks
 
-import time { Date }
 import ./proofs/sums
 import ./spans { Minutes }
-import ./timesheet { Shift, Timesheet }
+import ./timesheet { PickerDay, Shift, Timesheet }
 
 const minutes_per_break = 10
 const eight_hours = 480
@@ -78,7 +77,7 @@ spec fn rest_with(shifts: [Shift], at: Int) -> Int {
 }
 
 // The rest that belongs to a picker's date, counting the first `count` shifts.
-pub spec fn rest_on(day: (Text, Date), shifts: [Shift], count: Int) -> Int {
+pub spec fn rest_on(day: PickerDay, shifts: [Shift], count: Int) -> Int {
   require count <= shifts.size
 
   range_list(0, count)
@@ -90,15 +89,15 @@ fn is_one_stretch(earlier: Shift, later: Shift) -> Bool {
 }
 
 // Returns the minutes of paid rest for each picker and date that the timesheet has.
-pub fn rest_by_day(sheet: Timesheet) -> Map<(Text, Date), Int> {
-  claim every day: (Text, Date) {
+pub fn rest_by_day(sheet: Timesheet) -> Map<PickerDay, Int> {
+  claim every day: PickerDay {
     (result.get(day) else 0) == rest_on(day, sheet.shifts, sheet.shifts.size)
   }
 
   shifts = sheet.shifts
-  var rest = Map<(Text, Date), Int>(), start = 0, counted = 0
+  var rest = Map<PickerDay, Int>(), start = 0, counted = 0
   for at, shift in shifts {
-    invariant every day: (Text, Date) { (rest.get(day) else 0) == rest_on(day, shifts, at) }
+    invariant every day: PickerDay { (rest.get(day) else 0) == rest_on(day, shifts, at) }
     invariant if at > 0 {
       start == stretch_start(shifts, at - 1)
         and counted == rest_due(counted_until(shifts, at - 1) - start)

@@ -67,7 +67,7 @@ fn Terms.calendar(self) -> Calendar {
   Calendar { length: @period, start: @period_start else a_monday }
 }
 
-// The ways that a run can fail. Each one holds the message for the user.
+// The ways that a command can fail. Each one holds the message for the user.
 type Failure = wrong_record(Text) | read_failed(Text) | write_failed(Text) | older_failed(Text)
 
 fn Failure.report(self) -> u8 {
@@ -174,7 +174,7 @@ fn Records.compared(self, past: PastTerms, rates: Rates) -> List<Comparison> {
   }
 }
 
-fn run(command: Command) {
+fn print_report(command: Command) {
   report = match command {
     :payslips(shifts, bins_file, PayslipTerms { terms, cash }) => {
       season = read_records(shifts, bins_file)
@@ -197,6 +197,6 @@ fn run(command: Command) {
 
 fn main() -> u8 {
   command = cli.read<Command>("pickers") catch e { return cli.report(e) }
-  run(command) catch failure { return failure.report() }
+  print_report(command) catch failure { return failure.report() }
   0
 }

@@ -83,7 +83,7 @@ test "a fortnight of either kind needs a day to start on" with scenarios {
   })
 }
 
-test "a fault in the older module stops the run" with scenarios, Older = BrokenModule {} {
+test "a fault in the older module stops the command" with scenarios, Older = BrokenModule {} {
   with_tool(() => {
     expect_failure("shares shifts bins", 4, "the older calculation failed: broken")
 

@@ -194,16 +194,17 @@ spec fn are_first_parts(parts: [Payment], alone: [Payment]) -> Bool {
 
 // Divides a picker's pay for a run among the periods that they worked in. `alone` has what a run of
 // its own would have paid for each, in date order.
-fn divide(run: Payment, alone: [Payment]) -> List<Payment> {
+fn divide(whole: Payment, alone: [Payment]) -> List<Payment> {
   require not alone.is_empty(), alone.all(own => own.pay.top_up >= 0)
-  claim succeeds == (run.pay.cents() >= alone.sum(own => own.pay.bins.units + own.pay.breaks.units))
-  claim if succeeds { result.sum(part => part.pay.cents()) == run.pay.cents() }
+  claim succeeds
+    == (whole.pay.cents() >= alone.sum(own => own.pay.bins.units + own.pay.breaks.units))
+  claim if succeeds { result.sum(part => part.pay.cents()) == whole.pay.cents() }
   claim if succeeds { result.size == alone.size and are_first_parts(result, alone) }
 
-  var rest = run.pay.total() - alone.sum(own => own.pay.bins + own.pay.breaks)
+  var rest = whole.pay.total() - alone.sum(own => own.pay.bins + own.pay.breaks)
   if rest < 0 {
     fail glue.LibraryError {
-      message: "the run with {run.date} pays {run.picker} less than its periods' bins and breaks",
+      message: "the run with {whole.date} pays {whole.picker} less than its periods' bins and breaks",
     }
   }
 
@@ -217,7 +218,7 @@ fn divide(run: Payment, alone: [Payment]) -> List<Payment> {
     invariant parts.sum(part => part.pay.cents())
         + rest.units
         + alone[at..].sum(later => later.pay.bins.units + later.pay.breaks.units)
-      == run.pay.cents()
+      == whole.pay.cents()
 
     top_up = if at == alone.size - 1 { rest } else { min(rest, own.pay.top_up) }
     rest -= top_up
@@ -252,20 +253,20 @@ pub fn Runs.within(
   alone = Runs.new(sheet, shared_bins, checking, @rates).payments
   by_run = alone.group_by(own => (own.picker, @calendar.period_of(own.date)))
   var parts = List<Payment>()
-  for done, run in @payments {
+  for done, whole in @payments {
     invariant are_for_work(parts, sheet.shifts)
     invariant every picker: Text {
       cents_for(picker, parts) == cents_for(picker, @payments[..done])
     }
 
-    own = by_run[(run.picker, @calendar.period_of(run.date))]
-    prove every payment in own { payment.picker == run.picker and alone.has(payment) }
+    own = by_run[(whole.picker, @calendar.period_of(whole.date))]
+    prove every payment in own { payment.picker == whole.picker and alone.has(payment) }
     prove are_for_work(own, sheet.shifts)
-    divided = divide(run, own)
-    prove every part in divided { part.picker == run.picker }
+    divided = divide(whole, own)
+    prove every part in divided { part.picker == whole.picker }
     prove are_for_work(divided, sheet.shifts)
     prove every picker: Text {
-      cents_for(picker, divided) == if picker == run.picker { run.pay.cents() } else { 0 }
+      cents_for(picker, divided) == if picker == whole.picker { whole.pay.cents() } else { 0 }
     }
 
     parts.append(divided)

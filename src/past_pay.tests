@@ -4,8 +4,8 @@ fn payment(day: Int, bins: Money, breaks: Money, top_up: Money) -> Payment {
   Payment { picker: "Ana", date: march(day), pay: Pay { bins, breaks, top_up } }
 }
 
-fn totals(run: Payment, alone: [Payment]) -> List<Text> {
-  divide(run, alone).map(part => "{part.pay.total()}")
+fn totals(whole: Payment, alone: [Payment]) -> List<Text> {
+  divide(whole, alone).map(part => "{part.pay.total()}")
 }
 
 test "the rest of a run goes to its periods in order, up to their own top-ups" {

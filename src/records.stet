@@ -7,7 +7,7 @@ import ./money { Price }
 import ./names { Spellings }
 import ./older { Older }
 import ./rates { Rates, Row, everyone }
-import ./timesheet { Clash, Shift, Timesheet }
+import ./timesheet { Clash, PickerDay, Shift, Timesheet }
 
 pub fn read_timesheet(text: Str) -> Timesheet {
   clock = LocalClock.new()
@@ -129,7 +129,7 @@ pub fn read_rates(text: Str, sheet: Timesheet) -> Rates {
   }
 
   var file = CsvFile.open(text, ["from", "rate"], picker_column)
-  var rows = List<Row>(), lines = Map<(Text, Date), Int>()
+  var rows = List<Row>(), lines = Map<PickerDay, Int>()
   while file.next_row() {
     invariant every row in rows { lines.has((row.picker, row.from)) }
 

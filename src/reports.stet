@@ -67,8 +67,8 @@ fn payslip(own: [PeriodPay], length: Length, in_cash: Bool) -> Text {
 
 // The first day's guarantee, and then each change.
 fn guarantees(days: [Workday]) -> Text {
-  changes =
-    days.chunks_by(day => day.rate)[1..].map(run => ", then ${run[0].rate} from {run[0].date}")
+  by_rate = days.chunks_by(day => day.rate)
+  changes = by_rate[1..].map(group => ", then ${group[0].rate} from {group[0].date}")
   "${days[0].rate} an hour{changes.join("")}"
 }
 

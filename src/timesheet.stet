@@ -9,6 +9,9 @@ import ./spans { Minute, Span }
 pub data Shift { picker: Text, crew: Text, date: Date, midnight: Minute, span: Span, line: Int }
   where midnight <= span.start
 
+// One picker on one date.
+pub type PickerDay = (Text, Date)
+
 pub type Timesheet { pub readonly shifts: List<Shift> }
   // No picker is in two crews at once, or twice in one.
   claim every i in 0..@shifts.size {
@@ -65,24 +68,24 @@ pub proof fn no_minute_counts_twice(sheet: Timesheet, i: Size, j: Size, minute: 
   claim i == j
 }
 
-// The proof only matches its runs with the code's if both name the same function.
+// The proof only matches its groups with the code's if both name the same function.
 fn picker_of(shift: Shift) -> Str { shift.picker }
 
 // Returns each picker's shifts, in order of picker.
 pub fn by_picker(shifts: [Shift]) -> List<[Shift]> {
   proved require is_in_order(shifts)
-  claim every run in result {
-    run.size > 0 and identical(run, shifts.filter(shift => shift.picker == run[0].picker))
+  claim every group in result {
+    group.size > 0 and identical(group, shifts.filter(shift => shift.picker == group[0].picker))
   }
 
   claim every shift in shifts {
-    any run in result { run[0].picker == shift.picker }
+    any group in result { group[0].picker == shift.picker }
   }
 
   claim every i in 0..result.size {
     every j in 0..i { result[j][0].picker < result[i][0].picker }
   }
 
-  proof one_run_each(shifts)
+  proof one_group_each(shifts)
   shifts.chunks_by(picker_of)
 }

@@ -8,7 +8,7 @@ import ./money { Earnings, HourlyRate, Money }
 import ./proofs/sums
 import ./rates { Rates }
 import ./spans { Minutes }
-import ./timesheet { Shift, Timesheet }
+import ./timesheet { PickerDay, Shift, Timesheet }
 
 // Pickers clock off for their breaks, so `worked` doesn't include `break_minutes`.
 pub type Workday {
@@ -77,14 +77,11 @@ fn from_shifts(
   Workday.new(shifts[0].picker, shifts[0].date, worked, break_minutes, bin_pay, rate)
 }
 
-// A picker, and a date.
-type Day = (Text, Date)
-
-fn shifts_by_day(sheet: Timesheet) -> Map<Day, List<Shift>> {
+fn shifts_by_day(sheet: Timesheet) -> Map<PickerDay, List<Shift>> {
   sheet.shifts.group_by(shift => (shift.picker, shift.date))
 }
 
-spec fn cents_for(day: Day, shares: [Share]) -> Int {
+spec fn cents_for(day: PickerDay, shares: [Share]) -> Int {
   shares.sum(share => if (share.work.picker, share.work.date) == day {
     share.amount.units
   } else {
@@ -92,19 +89,19 @@ spec fn cents_for(day: Day, shares: [Share]) -> Int {
   })
 }
 
-spec fn cents_from_bins(day: Day, shared_bins: [SharedBin]) -> Int {
+spec fn cents_from_bins(day: PickerDay, shared_bins: [SharedBin]) -> Int {
   shared_bins.sum(shared => cents_for(day, shared.shares))
 }
 
-fn bin_pay_by_day(shared_bins: [SharedBin]) -> Map<Day, Money> {
-  claim every day: Day {
+fn bin_pay_by_day(shared_bins: [SharedBin]) -> Map<PickerDay, Money> {
+  claim every day: PickerDay {
     (result.get(day) else 0).units == cents_from_bins(day, shared_bins)
   }
 
-  var bin_pay = Map<Day, Money>()
+  var bin_pay = Map<PickerDay, Money>()
   for bins_done, shared in shared_bins {
     for done, share in shared.shares {
-      invariant every day: Day {
+      invariant every day: PickerDay {
         (bin_pay.get(day) else 0).units
           == cents_from_bins(day, shared_bins[..bins_done]) + cents_for(day, shared.shares[..done])
       }

@@ -27,7 +27,7 @@ proof fn shifts_have_each_break(picker: Str, shifts: [Shift], count: Int) {
 pub proof fn days_have_each_break<D: Exact>(
   picker: Str,
   days: [D],
-  key: fn(D) -> (Text, Date),
+  key: fn(D) -> PickerDay,
   rest: fn(D) -> Int,
   shifts: [Shift],
 ) {

@@ -41,7 +41,11 @@ proof fn bins_are_paid_out(days: [Workday], shared_bins: [SharedBin], shifts: [S
 }
 
 // Any choice of days has just the minutes of the shifts on those days.
-pub proof fn shifts_are_counted(days: [Workday], shifts: [Shift], is_chosen: fn(Day) -> Bool) {
+pub proof fn shifts_are_counted(
+  days: [Workday],
+  shifts: [Shift],
+  is_chosen: fn(PickerDay) -> Bool,
+) {
   require has_each_day_once(days, shifts)
   require every day in days {
     day.is_made_of(shifts.filter(shift => (shift.picker, shift.date) == (day.picker, day.date)))
