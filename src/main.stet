@@ -5,7 +5,6 @@ import io
 import system
 import time { Date }
 import ./bins { SharedBin }
-import ./comparisons { Comparison }
 import ./csv_files { Mistake }
 import ./money { HourlyRate }
 import ./past_pay { Runs }
@@ -14,6 +13,7 @@ import ./rates { Rates }
 import ./records
 import ./reports
 import ./run_rates { RunRates }
+import ./shortfalls { Balance }
 import ./timesheet { Timesheet }
 import ./top_ups { PeriodPay }
 
@@ -150,20 +150,20 @@ fn Records.older_runs(self, past: PastTerms, rates: Rates) -> Runs {
   }
 }
 
-fn Records.compared(self, past: PastTerms, rates: Rates) -> List<Comparison> {
+fn Records.balances(self, past: PastTerms, rates: Rates) -> List<Balance> {
   proved require rates.cover(@sheet.shifts)
 
   // Whatever the checking period, a picker is taken to have had just what the older runs paid them.
   claim if succeeds {
     any Records.older_runs(_, asked, asked_rates) returned runs {
       asked == past and asked_rates == rates and every picker: Text {
-        comparisons.cents_paid(picker, result) == past_pay.cents_for(picker, runs.payments)
+        shortfalls.cents_paid(picker, result) == past_pay.cents_for(picker, runs.payments)
       }
     }
   }
 
   runs = @older_runs(past, rates)
-  comparisons.with_older(
+  shortfalls.from_runs(
     @pay(past.terms, rates),
     runs,
     @sheet,
@@ -187,9 +187,9 @@ fn print_report(command: Command) {
     }
     :shortfalls(shifts, bins_file, past) => {
       season = read_records(shifts, bins_file)
-      reports.shortfalls(season.compared(past, season.read_rates(past.terms, shifts)))
+      reports.shortfall_list(season.balances(past, season.read_rates(past.terms, shifts)))
     }
-    :shares(shifts, bins_file) => reports.shares(read_records(shifts, bins_file).bins)
+    :shares(shifts, bins_file) => reports.share_list(read_records(shifts, bins_file).bins)
   }
 
   io.with_stdout(add => add(report)) catch e { fail Failure.write_failed(e.unquoted()) }

@@ -2,9 +2,9 @@
 import unicode { Align }
 import ./bins { SharedBin }
 import ./cash { CashPay }
-import ./comparisons { Comparison }
 import ./past_pay { Runs }
 import ./periods { Length }
+import ./shortfalls { Balance }
 import ./top_ups { Pay, PeriodPay }
 import ./workdays { Workday }
 
@@ -15,7 +15,7 @@ fn columns(rows: [List<Text>], word_columns: Int) -> Text {
   unicode.format_table(rows, alignments)
 }
 
-pub fn shares(shared_bins: [SharedBin]) -> Text {
+pub fn share_list(shared_bins: [SharedBin]) -> Text {
   var rows: List<List<Text>> = [["Bin", "Grade", "Picker", "Date", "Minutes", "Share", "Price"]]
   for shared in shared_bins {
     for at, share in shared.shares {
@@ -116,17 +116,18 @@ pub fn comparison(pay: [PeriodPay], runs: Runs) -> Text {
   columns(rows, 2)
 }
 
-// `compared` has each picker's periods together.
-pub fn shortfalls(compared: [Comparison]) -> Text {
-  underpaid = compared.filter(period => period.shortfall() > 0)
+// `balances` has each picker's periods together.
+pub fn shortfall_list(balances: [Balance]) -> Text {
+  underpaid = balances.filter(balance => balance.shortfall() > 0)
   if underpaid.is_empty() { return "No shortfalls.\n" }
 
   var rows: List<List<Text>> = [["Picker", "Period", "Paid", "Due", "Owed", "Below guarantee"]]
-  for own in underpaid.chunks_by(period => period.now.picker[..]) {
-    for period in own {
-      now = period.now
+  for own in underpaid.chunks_by(balance => balance.now.picker[..]) {
+    for balance in own {
+      now = balance.now
       rows.push(
-        [now.picker, "{now.period}", "{period.paid}", "{now.due().total()}"] + owed_cells([period])
+        [now.picker, "{now.period}", "{balance.paid}", "{now.due().total()}"]
+          + owed_cells([balance])
       )
     }
 
@@ -137,6 +138,6 @@ pub fn shortfalls(compared: [Comparison]) -> Text {
   columns(rows, 2)
 }
 
-fn owed_cells(compared: [Comparison]) -> List<Text> {
-  ["{comparisons.owed(compared)}", "{compared.sum(period => period.below_guarantee())}"]
+fn owed_cells(balances: [Balance]) -> List<Text> {
+  ["{shortfalls.owed(balances)}", "{balances.sum(balance => balance.below_guarantee())}"]
 }

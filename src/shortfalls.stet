@@ -1,5 +1,5 @@
-// Sets each period's pay beside what the older calculation paid for it.
-part proofs/comparisons
+// What's still owed for each checking period, after what the older calculation paid for it.
+part proofs/shortfalls
 
 import ./bins { SharedBin }
 import ./money { Money }
@@ -9,14 +9,15 @@ import ./proofs/sums
 import ./timesheet { Timesheet }
 import ./top_ups { PeriodPay }
 
-pub data Comparison { now: PeriodPay, paid: Money }
+// One picker's pay for a period under the new rules, and what they were paid for it.
+pub data Balance { now: PeriodPay, paid: Money }
 
 // This is negative if the older calculation paid more than was due.
-pub spec fn Comparison.cents_missing(self) -> Int {
+pub spec fn Balance.cents_missing(self) -> Int {
   top_ups.cents_earned(@now.days) + @now.top_up.units - @paid.units
 }
 
-pub fn Comparison.shortfall(self) -> Money {
+pub fn Balance.shortfall(self) -> Money {
   claim result.units == max(@cents_missing(), 0)
 
   // Once it's paid, the picker has had the guarantee for this period.
@@ -26,7 +27,7 @@ pub fn Comparison.shortfall(self) -> Money {
 }
 
 // The part of the shortfall that it takes just to reach the guarantee.
-pub fn Comparison.below_guarantee(self) -> Money {
+pub fn Balance.below_guarantee(self) -> Money {
   claim 0 <= result.units <= max(@cents_missing(), 0)
 
   // It's enough, and a cent less wouldn't be.
@@ -36,17 +37,17 @@ pub fn Comparison.below_guarantee(self) -> Money {
   max(top_ups.guaranteed(@now.days) - @paid, 0)
 }
 
-pub fn owed(compared: [Comparison]) -> Money {
+pub fn owed(balances: [Balance]) -> Money {
   // A period that was overpaid takes nothing off what's owed for another.
-  claim result.units == compared.sum(period => max(period.cents_missing(), 0))
+  claim result.units == balances.sum(balance => max(balance.cents_missing(), 0))
 
   var total: Money = 0
-  for period in compared { total += period.shortfall() }
+  for balance in balances { total += balance.shortfall() }
   total
 }
 
-pub spec fn cents_paid(picker: Str, comparisons: [Comparison]) -> Int {
-  comparisons.sum(compared => if compared.now.picker == picker { compared.paid.units } else { 0 })
+pub spec fn cents_paid(picker: Str, balances: [Balance]) -> Int {
+  balances.sum(balance => if balance.now.picker == picker { balance.paid.units } else { 0 })
 }
 
 spec fn cents_in(picker: Str, period: Period, payments: [Payment], calendar: Calendar) -> Int {
@@ -76,13 +77,13 @@ fn paid_by_period(payments: [Payment], calendar: Calendar) -> Map<(Text, Period)
   paid
 }
 
-pub fn with_older(
+pub fn from_runs(
   pay: [PeriodPay],
   runs: Runs,
   sheet: Timesheet,
   shared_bins: [SharedBin],
   calendar: Calendar,
-) -> List<Comparison> {
+) -> List<Balance> {
   proved require calendar.start == runs.calendar.start
   proved require past_pay.are_for_work(runs.payments, sheet.shifts)
   proved require top_ups.has_no_period_twice(pay)
@@ -92,8 +93,8 @@ pub fn with_older(
     }
   }
 
-  // Every period is compared once, in the same order.
-  claim if succeeds { identical(result.map(compared => compared.now), pay) }
+  // Every period has one balance, in the same order.
+  claim if succeeds { identical(result.map(balance => balance.now), pay) }
 
   // Over all their periods, a picker is taken to have been paid just what the runs paid them.
   claim if succeeds {
@@ -104,21 +105,21 @@ pub fn with_older(
 
   // A period that holds whole runs was paid their sum.
   claim if succeeds and runs.calendar.length.days <= calendar.length.days {
-    every compared in result {
-      compared.paid.units
-        == cents_in(compared.now.picker, compared.now.period, runs.payments, calendar)
+    every balance in result {
+      balance.paid.units
+        == cents_in(balance.now.picker, balance.now.period, runs.payments, calendar)
     }
   }
 
   payments = runs.within(calendar, sheet, shared_bins)
   paid = paid_by_period(payments, calendar)
-  comparisons = pay.map(now => Comparison { now, paid: paid[(now.picker, now.period)] })
+  balances = pay.map(now => Balance { now, paid: paid[(now.picker, now.period)] })
 
   prove every picker: Text {
-    cents_paid(picker, comparisons) == past_pay.cents_for(picker, payments)
+    cents_paid(picker, balances) == past_pay.cents_for(picker, payments)
   } by {
-    payments_are_counted(picker, comparisons, payments, calendar)
+    payments_are_counted(picker, balances, payments, calendar)
   }
 
-  comparisons
+  balances
 }
