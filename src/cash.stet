@@ -2,7 +2,8 @@
 part proofs/cash
 
 import ./money { Money }
-import ./top_ups { Pay, PeriodPay }
+import ./pay { Pay }
+import ./top_ups { PeriodPay }
 
 const coin_cents = 10
 

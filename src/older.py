@@ -7,7 +7,7 @@ exception becomes a glue.LibraryError.
 from decimal import Decimal
 
 import orchard_pay
-from stet import Paid, UnknownGrade
+from stet import Pay, UnknownGrade
 
 # The most cents that a Price and an Earnings hold, in money.stet.
 MAX_PRICE = 100_000_000
@@ -45,6 +45,6 @@ def pay_run(shifts, bins, rate):
         int(rate.scaleb(2)),
     )
     return {
-        picker: Paid(earnings(paid.bins, picker), earnings(paid.breaks, picker), earnings(paid.top_up, picker))
+        picker: Pay(earnings(paid.bins, picker), earnings(paid.breaks, picker), earnings(paid.top_up, picker))
         for picker, paid in pay.items()
     }

@@ -1,13 +1,15 @@
 // The older calculation in legacy/orchard_pay.py. older.py answers this port by calling it.
 import glue
-import ./money { Earnings, HourlyRate, Price }
+import ./money { HourlyRate, Price }
+import ./pay { Pay }
 
 pub data UnknownGrade { known: List<Text> }
 
 // The older module knows which day work was done on, but not the times.
 pub data CrewTime { picker: Text, crew: Text, day: Int, minutes: Int }
 pub data FullBin { grade: Text, crew: Text, day: Int }
-pub data Paid { bins: Earnings, breaks: Earnings, top_up: Earnings }
+
+pub type Paid = Pay where it.bins >= 0 and it.breaks >= 0 and it.top_up >= 0
 
 pub port Older {
   bin_price(grade: Str) readonly -> Price fails UnknownGrade | glue.LibraryError

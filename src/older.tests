@@ -15,5 +15,5 @@ test "a pay run comes back in dollars and cents" {
   shifts =
     ["Ana", "Hēmi", "Mele"].map(picker => CrewTime { picker, crew: "A", day: 1, minutes: 240 })
   paid = Older.pay_run(shifts, [FullBin { grade: "juice", crew: "A", day: 1 }], 23.95)
-  expect paid.size == 3 and paid["Hēmi"] == Paid { bins: 8.33, breaks: 3.99, top_up: 83.48 }
+  expect paid.size == 3 and paid["Hēmi"] == Pay { bins: 8.33, breaks: 3.99, top_up: 83.48 }
 }

@@ -4,10 +4,10 @@ import time { Date }
 import ./bins { Bin, SharedBin }
 import ./money { Money }
 import ./older { CrewTime, FullBin, Older, Paid }
+import ./pay { Pay }
 import ./periods { Calendar, Period }
 import ./run_rates { RunRates }
 import ./timesheet { Shift, Timesheet }
-import ./top_ups { Pay }
 
 // What a picker was paid for a run, or for part of one. `date` is the first day of it that they
 // worked.
@@ -131,7 +131,7 @@ pub fn Runs.new(
           and full_bins == bins_in(calendar.period_of(payment.date), shared_bins, calendar)
           and asked_rate == rates.during(calendar.period_of(payment.date))
           and answer.get(payment.picker) is some(paid)
-          and payment.pay == Pay { bins: paid.bins, breaks: paid.breaks, top_up: paid.top_up }
+          and payment.pay == paid
       }
     }
   }
@@ -159,10 +159,9 @@ pub fn Runs.new(
 
   prove every key, _ in worked { paid_by_period.has(key.1) }
   payments = worked.map(((picker, period), shifts) => {
-    paid = paid_by_period[period].get(picker)
+    pay = paid_by_period[period].get(picker)
       else fail glue.LibraryError { message: "it has no pay for {picker} in {period}" }
 
-    pay = Pay { bins: paid.bins, breaks: paid.breaks, top_up: paid.top_up }
     Payment { picker, date: shifts[0].date, pay }
   })
 

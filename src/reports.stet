@@ -3,9 +3,10 @@ import unicode { Align }
 import ./bins { SharedBin }
 import ./cash { CashPay }
 import ./past_pay { Runs }
+import ./pay { Pay }
 import ./periods { Length }
 import ./shortfalls { Balance }
-import ./top_ups { Pay, PeriodPay }
+import ./top_ups { PeriodPay }
 import ./workdays { Workday }
 
 // A table whose first columns hold words, and the rest numbers.

@@ -4,6 +4,7 @@ part proofs/top_ups
 import ./bins { SharedBin }
 import ./breaks
 import ./money { Earnings, Money }
+import ./pay { Pay }
 import ./periods { Calendar, Period }
 import ./proofs/sums
 import ./rates { Rates }
@@ -36,29 +37,6 @@ pub fn guaranteed(days: [Workday]) -> Money {
   claim meets_guarantee(result.units, days) and not meets_guarantee(result.units - 1, days)
 
   Money.units(days.sum(day => day.rate.units * day.paid_minutes()).ceil_div(60))
-}
-
-// Pay in its three parts, from either calculation.
-pub data Pay { bins: Money = 0, breaks: Money = 0, top_up: Money = 0 }
-
-pub spec fn Pay.cents(self) -> Int { @bins.units + @breaks.units + @top_up.units }
-
-pub fn Pay.total(self) -> Money {
-  claim result.units == @cents()
-
-  @bins + @breaks + @top_up
-}
-
-pub fn Pay.sum(parts: [Pay]) -> Pay {
-  claim result.bins.units == parts.sum(pay => pay.bins.units)
-  claim result.breaks.units == parts.sum(pay => pay.breaks.units)
-  claim result.top_up.units == parts.sum(pay => pay.top_up.units)
-
-  Pay {
-    bins: parts.sum(pay => pay.bins),
-    breaks: parts.sum(pay => pay.breaks),
-    top_up: parts.sum(pay => pay.top_up),
-  }
 }
 
 fn PeriodPay.new(picker: Str, period: Period, days: [Workday]) -> PeriodPay {
