@@ -139,13 +139,12 @@ fn Records.older_runs(self, past: PastTerms, rates: Rates) -> Runs {
   // They have the user's rates and length, and start where checking periods of that length would.
   claim if succeeds {
     result.rates.follow(rates, @sheet.shifts)
-      and result.rates.calendar == result.calendar
-      and result.calendar.length == past.older_period
-      and result.calendar.start == past.terms.calendar().start
+      and result.rates.calendar.length == past.older_period
+      and result.rates.calendar.start == past.terms.calendar().start
   }
 
   calendar = Calendar { ..past.terms.calendar(), length: past.older_period }
-  Runs.new(@sheet, @bins, calendar, RunRates.new(rates, @sheet.shifts, calendar)) catch e {
+  Runs.new(@sheet, @bins, RunRates.new(rates, @sheet.shifts, calendar)) catch e {
     fail Failure.older_failed(e.message)
   }
 }

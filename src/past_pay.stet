@@ -13,12 +13,8 @@ import ./timesheet { Shift, Timesheet }
 // worked.
 pub data Payment { picker: Text, date: Date, pay: Pay }
 
-// The older calculation, run once for each of a calendar's periods.
-pub type Runs {
-  pub readonly calendar: Calendar,
-  pub readonly rates: RunRates,
-  pub readonly payments: List<Payment>,
-}
+// The older calculation as it was really run, once for each period of `rates.calendar`.
+pub type Runs { pub readonly rates: RunRates, pub readonly payments: List<Payment> }
 
 pub spec fn cents_for(picker: Str, payments: [Payment]) -> Int {
   payments.sum(payment => if payment.picker == picker { payment.pay.cents() } else { 0 })
@@ -33,7 +29,25 @@ pub spec fn are_for_work(payments: [Payment], shifts: [Shift]) -> Bool {
   }
 }
 
-data PayRun { shifts: List<CrewTime> = [], bins: List<FullBin> = [] }
+// A picker has one payment for each period that they worked in, and no others.
+spec fn pay_each_period_once(payments: [Payment], shifts: [Shift], calendar: Calendar) -> Bool {
+  are_for_work(payments, shifts)
+    and (every shift in shifts {
+      any payment in payments {
+        payment.picker == shift.picker
+          and calendar.period_of(payment.date) == calendar.period_of(shift.date)
+      }
+    })
+    and every i in 0..payments.size {
+      every j in 0..i {
+        payments[i].picker != payments[j].picker
+          or calendar.period_of(payments[i].date) != calendar.period_of(payments[j].date)
+      }
+    }
+}
+
+// What the older module is given in one call.
+data OlderRecords { shifts: List<CrewTime> = [], bins: List<FullBin> = [] }
 
 fn crew_time(shift: Shift) -> CrewTime {
   CrewTime {
@@ -59,114 +73,118 @@ spec fn bins_in(period: Period, shared_bins: [SharedBin], calendar: Calendar) ->
     .map(shared => full_bin(shared.bin))
 }
 
-// The records for one pay run in each of the calendar's periods.
-fn pay_runs(sheet: Timesheet, shared_bins: [SharedBin], calendar: Calendar) -> Map<Period, PayRun> {
+// Each payment is the older module's answer for that picker, given just that period's records.
+spec fn are_older_answers(
+  payments: [Payment],
+  shifts: [Shift],
+  shared_bins: [SharedBin],
+  calendar: Calendar,
+  rates: RunRates,
+) -> Bool {
+  every payment in payments {
+    any Older.pay_run(crew_times, full_bins, rate) returned answer {
+      crew_times == shifts_in(calendar.period_of(payment.date), shifts, calendar)
+        and full_bins == bins_in(calendar.period_of(payment.date), shared_bins, calendar)
+        and rate == rates.during(calendar.period_of(payment.date))
+        and answer.get(payment.picker) is some(paid)
+        and payment.pay == paid
+    }
+  }
+}
+
+fn records_by_period(
+  sheet: Timesheet,
+  shared_bins: [SharedBin],
+  calendar: Calendar,
+) -> Map<Period, OlderRecords> {
   claim every shift in sheet.shifts { result.has(calendar.period_of(shift.date)) }
-  claim every period, run in result {
-    run.shifts == shifts_in(period, sheet.shifts, calendar)
-      and run.bins == bins_in(period, shared_bins, calendar)
+  claim every period, records in result {
+    records.shifts == shifts_in(period, sheet.shifts, calendar)
+      and records.bins == bins_in(period, shared_bins, calendar)
   }
 
-  var runs = Map<Period, PayRun>()
+  var by_period = Map<Period, OlderRecords>()
   for done, shift in sheet.shifts {
     invariant every period: Period {
-      run = runs.get(period) else PayRun {}
-      run.shifts == shifts_in(period, sheet.shifts[..done], calendar) and run.bins.is_empty()
+      records = by_period.get(period) else OlderRecords {}
+      records.shifts == shifts_in(period, sheet.shifts[..done], calendar)
+        and records.bins.is_empty()
     }
 
-    runs.get_or_insert(calendar.period_of(shift.date), PayRun {}).shifts.push(crew_time(shift))
+    by_period.get_or_insert(calendar.period_of(shift.date), OlderRecords {}).shifts
+      .push(crew_time(shift))
   }
 
   for done, shared in shared_bins {
     invariant every period: Period {
-      run = runs.get(period) else PayRun {}
-      run.shifts == shifts_in(period, sheet.shifts, calendar)
-        and run.bins == bins_in(period, shared_bins[..done], calendar)
+      records = by_period.get(period) else OlderRecords {}
+      records.shifts == shifts_in(period, sheet.shifts, calendar)
+        and records.bins == bins_in(period, shared_bins[..done], calendar)
     }
 
     bin = shared.bin
-    runs.get_or_insert(calendar.period_of(bin.last_day), PayRun {}).bins.push(full_bin(bin))
+    by_period.get_or_insert(calendar.period_of(bin.last_day), OlderRecords {}).bins
+      .push(full_bin(bin))
   }
 
-  runs
+  by_period
 }
 
-// Its payments are in order of picker and then of date.
-pub fn Runs.new(
+// Calls the older module once for each period, and returns what it paid each picker.
+fn ask_older(
   sheet: Timesheet,
   shared_bins: [SharedBin],
   calendar: Calendar,
   rates: RunRates,
-) -> Runs {
+) -> Map<Period, Map<Text, Paid>> {
   claim if succeeds {
-    result.calendar == calendar and identical(result.rates, rates)
+    every shift in sheet.shifts { result.has(calendar.period_of(shift.date)) }
   }
 
-  // A picker has one payment for each run that they worked in, and no others.
-  claim if succeeds { are_for_work(result.payments, sheet.shifts) }
-  claim if succeeds {
-    every shift in sheet.shifts {
-      any payment in result.payments {
-        payment.picker == shift.picker
-          and calendar.period_of(payment.date) == calendar.period_of(shift.date)
-      }
-    }
-  }
-
-  claim if succeeds {
-    every i in 0..result.payments.size {
-      every j in 0..i {
-        result.payments[i].picker != result.payments[j].picker
-          or calendar.period_of(result.payments[i].date)
-            != calendar.period_of(result.payments[j].date)
-      }
-    }
-  }
-
-  // Each payment is the older module's answer for that picker, given just that run's records.
-  claim if succeeds {
-    every payment in result.payments {
-      any Older.pay_run(shifts, full_bins, asked_rate) returned answer {
-        shifts == shifts_in(calendar.period_of(payment.date), sheet.shifts, calendar)
-          and full_bins == bins_in(calendar.period_of(payment.date), shared_bins, calendar)
-          and asked_rate == rates.during(calendar.period_of(payment.date))
-          and answer.get(payment.picker) is some(paid)
-          and payment.pay == paid
-      }
-    }
-  }
-
-  var paid_by_period = Map<Period, Map<Text, Paid>>()
-  for period, run in pay_runs(sheet, shared_bins, calendar) {
-    invariant every asked, kept in paid_by_period {
-      any Older.pay_run(shifts, full_bins, asked_rate) returned answer {
+  var answers = Map<Period, Map<Text, Paid>>()
+  for period, records in records_by_period(sheet, shared_bins, calendar) {
+    invariant every asked, kept in answers {
+      any Older.pay_run(shifts, full_bins, rate) returned answer {
         shifts == shifts_in(asked, sheet.shifts, calendar)
           and full_bins == bins_in(asked, shared_bins, calendar)
-          and asked_rate == rates.during(asked)
+          and rate == rates.during(asked)
           and identical(answer, kept)
       }
     }
 
-    paid_by_period[period] = Older.pay_run(run.shifts, run.bins, rates.during(period))
+    answers[period] = Older.pay_run(records.shifts, records.bins, rates.during(period))
   }
 
-  worked = sheet.shifts.group_by(shift => (shift.picker, calendar.period_of(shift.date)))
+  answers
+}
 
-  // A payment is dated by its first shift, which is in the run that it's for.
-  prove every key, shifts in worked {
-    (shifts[0].picker, calendar.period_of(shifts[0].date)) == key
+// Finds each picker's pay in the answer for each period that they worked in.
+fn match_to_pickers(
+  answers: Map<Period, Map<Text, Paid>>,
+  shifts: [Shift],
+  calendar: Calendar,
+) -> List<Payment> {
+  proved require every shift in shifts { answers.has(calendar.period_of(shift.date)) }
+  claim if succeeds { pay_each_period_once(result, shifts, calendar) }
+  claim if succeeds {
+    every payment in result {
+      answers.get(calendar.period_of(payment.date)) is some(answer)
+        and answer.get(payment.picker) is some(paid)
+        and payment.pay == paid
+    }
   }
 
-  prove every key, _ in worked { paid_by_period.has(key.1) }
-  payments = worked.map(((picker, period), shifts) => {
-    pay = paid_by_period[period].get(picker)
+  groups = shifts.group_by(shift => (shift.picker, calendar.period_of(shift.date)))
+
+  // A payment is dated by its first shift, which is in the period that it's for.
+  prove every key, group in groups { (group[0].picker, calendar.period_of(group[0].date)) == key }
+  prove every key, _ in groups { answers.has(key.1) }
+  groups.map(((picker, period), group) => {
+    pay = answers[period].get(picker)
       else fail glue.LibraryError { message: "it has no pay for {picker} in {period}" }
 
-    Payment { picker, date: shifts[0].date, pay }
+    Payment { picker, date: group[0].date, pay }
   })
-
-  refuse_overflow(payments)
-  Runs { calendar, rates, payments }
 }
 
 // No amount is negative, so if they can all be added up, so can any of them.
@@ -178,6 +196,38 @@ fn refuse_overflow(payments: [Payment]) {
         else fail glue.LibraryError { message: "its pay is too much to add up" }
     }
   }
+}
+
+// What the older calculation pays if it's run for each of this calendar's periods, in order of
+// picker and then of date. Those may be the real runs, or shorter periods within them.
+fn work_out(
+  sheet: Timesheet,
+  shared_bins: [SharedBin],
+  calendar: Calendar,
+  rates: RunRates,
+) -> List<Payment> {
+  claim if succeeds { pay_each_period_once(result, sheet.shifts, calendar) }
+  claim if succeeds {
+    are_older_answers(result, sheet.shifts, shared_bins, calendar, rates)
+  }
+
+  answers = ask_older(sheet, shared_bins, calendar, rates)
+  payments = match_to_pickers(answers, sheet.shifts, calendar)
+  refuse_overflow(payments)
+  payments
+}
+
+pub fn Runs.new(sheet: Timesheet, shared_bins: [SharedBin], rates: RunRates) -> Runs {
+  claim if succeeds { identical(result.rates, rates) }
+  claim if succeeds {
+    pay_each_period_once(result.payments, sheet.shifts, rates.calendar)
+  }
+
+  claim if succeeds {
+    are_older_answers(result.payments, sheet.shifts, shared_bins, rates.calendar, rates)
+  }
+
+  Runs { rates, payments: work_out(sheet, shared_bins, rates.calendar, rates) }
 }
 
 // Each period has its own bins and breaks. Only the last can have more than its own top-up, and a
@@ -235,22 +285,22 @@ pub fn Runs.within(
   shared_bins: [SharedBin],
 ) -> List<Payment> {
   // Otherwise a run and a period could overlap without either holding the other.
-  proved require checking.start == @calendar.start
+  proved require checking.start == @rates.calendar.start
   proved require are_for_work(@payments, sheet.shifts)
   claim if succeeds { are_for_work(result, sheet.shifts) }
   claim if succeeds {
     every picker: Text { cents_for(picker, result) == cents_for(picker, @payments) }
   }
 
-  claim if @calendar.length.days <= checking.length.days { succeeds and result == @payments }
+  claim if @rates.calendar.length.days <= checking.length.days { succeeds and result == @payments }
 
   // A period's run of its own keeps the real run's rate.
-  claim before Runs.new(_, _, _, rates) { identical(rates, @rates) }
+  claim before work_out(_, _, _, rates) { identical(rates, @rates) }
 
-  if @calendar.length.days <= checking.length.days { return @payments }
+  if @rates.calendar.length.days <= checking.length.days { return @payments }
 
-  alone = Runs.new(sheet, shared_bins, checking, @rates).payments
-  by_run = alone.group_by(own => (own.picker, @calendar.period_of(own.date)))
+  alone = work_out(sheet, shared_bins, checking, @rates)
+  by_run = alone.group_by(own => (own.picker, @rates.calendar.period_of(own.date)))
   var parts = List<Payment>()
   for done, whole in @payments {
     invariant are_for_work(parts, sheet.shifts)
@@ -258,7 +308,7 @@ pub fn Runs.within(
       cents_for(picker, parts) == cents_for(picker, @payments[..done])
     }
 
-    own = by_run[(whole.picker, @calendar.period_of(whole.date))]
+    own = by_run[(whole.picker, @rates.calendar.period_of(whole.date))]
     prove every payment in own { payment.picker == whole.picker and alone.has(payment) }
     prove are_for_work(own, sheet.shifts)
     divided = divide(whole, own)

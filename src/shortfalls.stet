@@ -84,7 +84,7 @@ pub fn from_runs(
   shared_bins: [SharedBin],
   calendar: Calendar,
 ) -> List<Balance> {
-  proved require calendar.start == runs.calendar.start
+  proved require calendar.start == runs.rates.calendar.start
   proved require past_pay.are_for_work(runs.payments, sheet.shifts)
   proved require top_ups.has_no_period_twice(pay)
   proved require every shift in sheet.shifts {
@@ -104,7 +104,7 @@ pub fn from_runs(
   }
 
   // A period that holds whole runs was paid their sum.
-  claim if succeeds and runs.calendar.length.days <= calendar.length.days {
+  claim if succeeds and runs.rates.calendar.length.days <= calendar.length.days {
     every balance in result {
       balance.paid.units
         == cents_in(balance.now.picker, balance.now.period, runs.payments, calendar)
