@@ -4,7 +4,12 @@ import unicode
 // One spelling for each name, so that "ana" and "Ana" can't pass for two people.
 pub type Spellings { by_key: Map<Text, Text> = Map() }
 
-pub fn Spellings.new() -> Spellings { Spellings {} }
+// The `known` names count as seen already.
+pub fn Spellings.new(known: [Str] = []) -> Spellings {
+  var spellings = Spellings {}
+  for name in Set.of(known) { _ = spellings.of(name) }  // The set is just for speed.
+  spellings
+}
 
 // Returns the first spelling that was seen of this name.
 pub fn Spellings.of(edit self, name: Str) -> Text { @by_key.get_or_insert(key(name), name) }

@@ -70,3 +70,8 @@ test "names match just if they have the same letters" (start: [(Letter, u8, u8)]
     }
   }
 }
+
+test "a name that's known already keeps its spelling" {
+  var names = Spellings.new(["Ana", "Ben", "ANA", "Ana"])
+  expect ["ana", "BEN", "cai", "Cai"].map(name => names.of(name)) == ["Ana", "Ben", "cai", "cai"]
+}

@@ -36,6 +36,16 @@ fn clash_mistake(clash: Clash) -> Mistake {
   }
 }
 
+// Catches a repeated row, by keeping the line where each key was first listed.
+type FirstLines<K: Key + Copy> { by_key: Map<K, Int> = Map() }
+
+// If an earlier line has this key, returns that line.
+fn FirstLines.add(edit self, take key: K, line: Int) -> Int? {
+  if @by_key.get(key) is some(first_line) { return first_line }
+  @by_key[key] = line
+  none
+}
+
 spec fn is_older_price(grade: Str, price: Price) -> Bool {
   any Older.bin_price(asked) returned answer { asked == grade and answer == price }
 }
@@ -62,8 +72,8 @@ pub fn read_bins(text: Str, sheet: Timesheet) -> List<SharedBin> {
     bins.every_share_is_for_an_open_day(shared, sheet.shifts)
   }
 
-  var crews = Spellings.new()
-  for shift in sheet.shifts { _ = crews.of(shift.crew) }
+  // A bin finds its shifts by crew, so its crew has to be spelled as the timesheet spells it.
+  var crews = Spellings.new(sheet.shifts.map(shift => shift.crew[..]))
 
   end_date = OptionalColumn {
     heading: "end_date",
@@ -72,14 +82,13 @@ pub fn read_bins(text: Str, sheet: Timesheet) -> List<SharedBin> {
 
   clock = LocalClock.new()
   var file = CsvFile.open(text, ["bin", "grade", "crew", "date", "start", "end"], end_date)
-  var listed = List<Bin>(), lines_by_ticket = Map<Text, Int>(), prices = Map<Text, Price>()
+  var listed = List<Bin>(), tickets = FirstLines<Text> {}, prices = Map<Text, Price>()
   while file.next_row() {
     invariant every known, price in prices { is_older_price(known, price) }
     invariant every bin in listed { is_older_price(bin.grade, bin.price) }
 
     ticket = file.text("bin")
-    first_line = lines_by_ticket.get_or_insert(names.key(ticket), file.line())
-    if first_line != file.line() {
+    if tickets.add(names.key(ticket), file.line()) is some(first_line) {
       fail file.mistake("bin {ticket} is already listed (line {first_line})")
     }
 
@@ -118,10 +127,9 @@ fn price_of(grade: Str, file: CsvFile) -> Price {
   }
 }
 
-// Its pickers are spelled as the timesheet spells them.
 pub fn read_rates(text: Str, sheet: Timesheet) -> Rates {
-  var pickers = Spellings.new()
-  for own in timesheet.by_picker(sheet.shifts) { _ = pickers.of(own[0].picker) }
+  // A shift finds its rates by picker, so they have to be spelled as the timesheet spells them.
+  var pickers = Spellings.new(sheet.shifts.map(shift => shift.picker[..]))
 
   picker_column = OptionalColumn {
     heading: "picker",
@@ -129,19 +137,18 @@ pub fn read_rates(text: Str, sheet: Timesheet) -> Rates {
   }
 
   var file = CsvFile.open(text, ["from", "rate"], picker_column)
-  var rows = List<Row>(), lines = Map<PickerDay, Int>()
+  var rows = List<Row>(), starts = FirstLines<PickerDay> {}
   while file.next_row() {
-    invariant every row in rows { lines.has((row.picker, row.from)) }
+    invariant every row in rows { starts.by_key.has((row.picker, row.from)) }
 
     picker: Text = if file.is_blank("picker") { everyone } else { pickers.of(file.text("picker")) }
 
     from = file.date("from")
-    if lines.get((picker, from)) is some(first_line) {
+    if starts.add((picker, from), file.line()) is some(first_line) {
       whose: Text = if picker == everyone { "a general rate" } else { "a rate for {picker}" }
       fail file.mistake("there's already {whose} from {from} (line {first_line})")
     }
 
-    lines[(picker, from)] = file.line()
     rows.push(Row { picker, from, rate: file.rate("rate") })
   }
 
