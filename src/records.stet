@@ -1,6 +1,6 @@
 // Reads the orchard's files: the timesheet, the bins and the rates.
 import time { Date }
-import ./bins { Bin, SharedBin }
+import ./bins { Bin, NobodyWorked, SharedBin }
 import ./clocks { LocalClock }
 import ./csv_files { CsvFile, Mistake, OptionalColumn }
 import ./money { Price }
@@ -72,39 +72,40 @@ pub fn read_bins(text: Str, sheet: Timesheet) -> List<SharedBin> {
     bins.every_share_is_for_an_open_day(shared, sheet.shifts)
   }
 
+  listed = list_bins(text, sheet)
+  bins.share_all(listed, sheet) catch idle { fail idle_mistake(idle) }
+}
+
+fn idle_mistake(idle: NobodyWorked) -> Mistake {
+  Mistake {
+    line: idle.bin.line,
+    message: "nobody in crew {idle.bin.crew} worked on bin {idle.bin.ticket} on {idle.date}",
+  }
+}
+
+const end_date_column = OptionalColumn {
+  heading: "end_date",
+  advice: `head the finishing dates "end_date", or add an empty column of that name`,
+}
+
+fn list_bins(text: Str, sheet: Timesheet) -> List<Bin> {
   // A bin finds its shifts by crew, so its crew has to be spelled as the timesheet spells it.
   var crews = Spellings.new(sheet.shifts.map(shift => shift.crew[..]))
 
-  end_date = OptionalColumn {
-    heading: "end_date",
-    advice: `head the finishing dates "end_date", or add an empty column of that name`,
-  }
-
   clock = LocalClock.new()
-  var file = CsvFile.open(text, ["bin", "grade", "crew", "date", "start", "end"], end_date)
+  var file = CsvFile.open(text, ["bin", "grade", "crew", "date", "start", "end"], end_date_column)
   var listed = List<Bin>(), tickets = FirstLines<Text> {}, prices = Map<Text, Price>()
   while file.next_row() {
     invariant every known, price in prices { is_older_price(known, price) }
     invariant every bin in listed { is_older_price(bin.grade, bin.price) }
 
-    ticket = file.text("bin")
-    if tickets.add(names.key(ticket), file.line()) is some(first_line) {
-      fail file.mistake("bin {ticket} is already listed (line {first_line})")
-    }
-
+    ticket = read_ticket(file, edit tickets)
     grade = file.text("grade")
-    first_day = file.date("date")
-    last_day = if file.is_blank("end_date") { first_day } else { file.date("end_date") }
-    if last_day.day_number() - first_day.day_number() > bins.max_days_open {
-      fail file.mistake(
-        "end_date {last_day} is more than {bins.max_days_open} days after date {first_day}"
-      )
-    }
-
+    (first_day, last_day) = read_days(file)
     listed.push(Bin {
       ticket,
       grade,
-      price: prices.get_or_insert_by(grade, () => price_of(grade, file)),
+      price: price_of(grade, file, edit prices),
       crew: crews.of(file.text("crew")),
       first_day,
       last_day,
@@ -113,28 +114,46 @@ pub fn read_bins(text: Str, sheet: Timesheet) -> List<SharedBin> {
     })
   }
 
-  bins.share_all(listed, sheet) catch idle {
-    fail Mistake {
-      line: idle.bin.line,
-      message: "nobody in crew {idle.bin.crew} worked on bin {idle.bin.ticket} on {idle.date}",
-    }
+  listed
+}
+
+fn read_ticket(file: CsvFile, edit tickets: FirstLines<Text>) -> Text {
+  ticket = file.text("bin")
+  if tickets.add(names.key(ticket), file.line()) is some(first_line) {
+    fail file.mistake("bin {ticket} is already listed (line {first_line})")
+  }
+
+  ticket
+}
+
+// Returns a bin's first day and its last.
+fn read_days(file: CsvFile) -> (Date, Date) {
+  first_day = file.date("date")
+  last_day = if file.is_blank("end_date") { first_day } else { file.date("end_date") }
+  if last_day.day_number() - first_day.day_number() > bins.max_days_open {
+    fail file.mistake(
+      "end_date {last_day} is more than {bins.max_days_open} days after date {first_day}"
+    )
+  }
+
+  (first_day, last_day)
+}
+
+// `prices` keeps the older module's answers, so that it's asked about each grade only once.
+fn price_of(grade: Str, file: CsvFile, edit prices: Map<Text, Price>) -> Price {
+  prices.get_or_insert_by(grade, () => Older.bin_price(grade)) catch older.UnknownGrade(unknown) {
+    fail file.mistake("the grade {grade} has no price (these do: {unknown.known.join(", ")})")
   }
 }
 
-fn price_of(grade: Str, file: CsvFile) -> Price {
-  Older.bin_price(grade) catch older.UnknownGrade(unknown) {
-    fail file.mistake("the grade {grade} has no price (these do: {unknown.known.join(", ")})")
-  }
+const picker_column = OptionalColumn {
+  heading: "picker",
+  advice: `head the pickers' column "picker", or add an empty one`,
 }
 
 pub fn read_rates(text: Str, sheet: Timesheet) -> Rates {
   // A shift finds its rates by picker, so they have to be spelled as the timesheet spells them.
   var pickers = Spellings.new(sheet.shifts.map(shift => shift.picker[..]))
-
-  picker_column = OptionalColumn {
-    heading: "picker",
-    advice: `head the pickers' column "picker", or add an empty one`,
-  }
 
   var file = CsvFile.open(text, ["from", "rate"], picker_column)
   var rows = List<Row>(), starts = FirstLines<PickerDay> {}
@@ -142,7 +161,6 @@ pub fn read_rates(text: Str, sheet: Timesheet) -> Rates {
     invariant every row in rows { starts.by_key.has((row.picker, row.from)) }
 
     picker: Text = if file.is_blank("picker") { everyone } else { pickers.of(file.text("picker")) }
-
     from = file.date("from")
     if starts.add((picker, from), file.line()) is some(first_line) {
       whose: Text = if picker == everyone { "a general rate" } else { "a rate for {picker}" }
