@@ -2,6 +2,7 @@
 import unicode { Align }
 import ./bins { SharedBin }
 import ./cash { CashPay }
+import ./money { Money }
 import ./past_pay { Runs }
 import ./pay { Pay }
 import ./periods { Length }
@@ -15,6 +16,25 @@ fn columns(rows: [List<Text>], word_columns: Int) -> Text {
     List.filled_by(rows[0].size, at => if at < word_columns { Align.left } else { :right })
   unicode.format_table(rows, alignments)
 }
+
+// An amount of pay, and the heading of the column that it goes in.
+data Amount { heading: Str, money: Money }
+
+fn parts(pay: Pay) -> List<Amount> {
+  [
+    Amount { heading: "Bins", money: pay.bins },
+    Amount { heading: "Breaks", money: pay.breaks },
+    Amount { heading: "Top-up", money: pay.top_up },
+  ]
+}
+
+fn total(money: Money) -> Amount { Amount { heading: "Total", money } }
+
+fn amounts(pay: Pay) -> List<Amount> { parts(pay) + [total(pay.total())] }
+
+fn headings(amounts: [Amount]) -> List<Text> { amounts.map(amount => copy amount.heading) }
+
+fn cells(amounts: [Amount]) -> List<Text> { amounts.map(amount => "{amount.money}") }
 
 pub fn share_list(shared_bins: [SharedBin]) -> Text {
   var rows: List<List<Text>> = [["Bin", "Grade", "Picker", "Date", "Minutes", "Share", "Price"]]
@@ -39,16 +59,23 @@ pub fn share_list(shared_bins: [SharedBin]) -> Text {
 
 // `pay` has each picker's periods together, and in order.
 pub fn payslips(pay: [PeriodPay], length: Length, in_cash: Bool) -> Text {
-  pay.chunks_by(period => period.picker[..]).map(own => payslip(own, length, in_cash)).join("\n")
+  amounts_for = if in_cash { cash_amounts } else { exact_amounts }
+  by_picker = pay.chunks_by(period => period.picker[..])
+  by_picker.map(own => payslip(own, length, amounts_for)).join("\n")
 }
 
-fn payslip(own: [PeriodPay], length: Length, in_cash: Bool) -> Text {
-  var headings: List<Text> = ["Date", "Worked", "Rest", "Bins", "Breaks", "Top-up"]
-  if in_cash { headings.push("Rounding") }
-  headings.push("Total")
+fn exact_amounts(periods: [PeriodPay]) -> List<Amount> { amounts(top_ups.due_for(periods)) }
 
-  var rows: List<List<Text>> = [headings]
-  for pay in own {
+fn cash_amounts(periods: [PeriodPay]) -> List<Amount> {
+  pay = CashPay.sum(periods.map(period => CashPay.new(period)))
+  parts(pay.due) + [Amount { heading: "Rounding", money: pay.rounding }, total(pay.total)]
+}
+
+// `amounts_for` gives the amounts for some periods together.
+fn payslip(own: [PeriodPay], length: Length, amounts_for: fn([PeriodPay]) -> List<Amount>) -> Text {
+  gross = amounts_for(own)
+  var rows: List<List<Text>> = [["Date", "Worked", "Rest"] + headings(gross)]
+  for at, pay in own {
     // A top-up belongs to a whole period, so the days of a longer one are listed without it.
     if length != :day {
       for day in pay.days {
@@ -56,11 +83,11 @@ fn payslip(own: [PeriodPay], length: Length, in_cash: Bool) -> Text {
       }
     }
 
-    rows.push(["{pay.period}"] + time_cells(pay.days) + amount_cells([pay], in_cash))
+    rows.push(["{pay.period}"] + time_cells(pay.days) + cells(amounts_for(own[at..=at])))
   }
 
   days = own.flat_map(pay => pay.days)
-  rows.push(["Gross pay"] + time_cells(days) + amount_cells(own, in_cash))
+  rows.push(["Gross pay"] + time_cells(days) + cells(gross))
 
   terms = "Guaranteed {guarantees(days)}, checked each {length.name}"
   "Payslip for {own[0].picker}\n{terms}\n{columns(rows, 1)}"
@@ -79,39 +106,22 @@ fn time_cells(days: [Workday]) -> List<Text> {
 
 fn hours(minutes: Int) -> Text { "{minutes / 60}:{(minutes % 60).zero_pad(2)}" }
 
-// A payslip's amounts for these periods together.
-fn amount_cells(own: [PeriodPay], in_cash: Bool) -> List<Text> {
-  if in_cash {
-    cash_cells(CashPay.sum(own.map(pay => CashPay.new(pay))))
-  } else {
-    pay_cells(Pay.sum(own.map(pay => pay.due())))
-  }
-}
-
-fn cash_cells(pay: CashPay) -> List<Text> {
-  ["{pay.due.bins}", "{pay.due.breaks}", "{pay.due.top_up}", "{pay.rounding}", "{pay.total}"]
-}
-
-fn pay_cells(pay: Pay) -> List<Text> {
-  ["{pay.bins}", "{pay.breaks}", "{pay.top_up}", "{pay.total()}"]
-}
-
 // `pay` has each picker's periods together.
 pub fn comparison(pay: [PeriodPay], runs: Runs) -> Text {
   var rows: List<List<Text>> = [["Picker", "", "Bins", "Breaks", "Top-up", "Total"]]
   payments = runs.payments.group_by(payment => payment.picker)
   for own in pay.chunks_by(period => period.picker[..]) {
     before = Pay.sum(payments[own[0].picker].map(payment => payment.pay))
-    now = Pay.sum(own.map(period => period.due()))
+    now = top_ups.due_for(own)
     change = Pay {
       bins: now.bins - before.bins,
       breaks: now.breaks - before.breaks,
       top_up: now.top_up - before.top_up,
     }
 
-    rows.push([own[0].picker, "older"] + pay_cells(before))
-    rows.push(["", "new"] + pay_cells(now))
-    rows.push(["", "change"] + pay_cells(change))
+    rows.push([own[0].picker, "older"] + cells(amounts(before)))
+    rows.push(["", "new"] + cells(amounts(now)))
+    rows.push(["", "change"] + cells(amounts(change)))
   }
 
   columns(rows, 2)

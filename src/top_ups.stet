@@ -62,6 +62,8 @@ pub fn PeriodPay.due(self) -> Pay {
   Pay { ..earned(@days), top_up: @top_up }
 }
 
+pub fn due_for(periods: [PeriodPay]) -> Pay { Pay.sum(periods.map(period => period.due())) }
+
 pub spec fn has_no_period_twice(pay: [PeriodPay]) -> Bool {
   every i in 0..pay.size {
     every j in 0..i {
