@@ -5,6 +5,7 @@ import io
 import system
 import time { Date }
 import ./bins { SharedBin }
+import ./comparisons
 import ./csv_files { Mistake }
 import ./money { HourlyRate }
 import ./past_pay { Runs }
@@ -182,7 +183,8 @@ fn print_report(command: Command) {
     :compare(shifts, bins_file, past) => {
       season = read_records(shifts, bins_file)
       rates = season.read_rates(past.terms, shifts)
-      reports.comparison(season.pay(past.terms, rates), season.older_runs(past, rates))
+      pay = season.pay(past.terms, rates)
+      reports.comparison_list(comparisons.by_picker(pay, season.older_runs(past, rates)))
     }
     :shortfalls(shifts, bins_file, past) => {
       season = read_records(shifts, bins_file)

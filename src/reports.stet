@@ -2,8 +2,8 @@
 import unicode { Align }
 import ./bins { SharedBin }
 import ./cash { CashPay }
+import ./comparisons { Comparison }
 import ./money { Money }
-import ./past_pay { Runs }
 import ./pay { Pay }
 import ./periods { Length }
 import ./shortfalls { Balance }
@@ -39,18 +39,21 @@ fn cells(amounts: [Amount]) -> List<Text> { amounts.map(amount => "{amount.money
 pub fn share_list(shared_bins: [SharedBin]) -> Text {
   var rows: List<List<Text>> = [["Bin", "Grade", "Picker", "Date", "Minutes", "Share", "Price"]]
   for shared in shared_bins {
+    bin = shared.bin
     for at, share in shared.shares {
-      bin = shared.bin
       work = share.work
-      rows.push([
+      var row: List<Text> = [
         bin.ticket,
         bin.grade,
         work.picker,
         "{work.date}",
         "{work.minutes}",
         "{share.amount}",
-      ])
-      if at == shared.shares.size - 1 { rows[rows.size - 1].push("{bin.price}") }
+      ]
+
+      // The price goes beside the bin's last share, as their total.
+      if at == shared.shares.size - 1 { row.push("{bin.price}") }
+      rows.push(row)
     }
   }
 
@@ -106,22 +109,12 @@ fn time_cells(days: [Workday]) -> List<Text> {
 
 fn hours(minutes: Int) -> Text { "{minutes / 60}:{(minutes % 60).zero_pad(2)}" }
 
-// `pay` has each picker's periods together.
-pub fn comparison(pay: [PeriodPay], runs: Runs) -> Text {
-  var rows: List<List<Text>> = [["Picker", "", "Bins", "Breaks", "Top-up", "Total"]]
-  payments = runs.payments.group_by(payment => payment.picker)
-  for own in pay.chunks_by(period => period.picker[..]) {
-    before = Pay.sum(payments[own[0].picker].map(payment => payment.pay))
-    now = top_ups.due_for(own)
-    change = Pay {
-      bins: now.bins - before.bins,
-      breaks: now.breaks - before.breaks,
-      top_up: now.top_up - before.top_up,
-    }
-
-    rows.push([own[0].picker, "older"] + cells(amounts(before)))
-    rows.push(["", "new"] + cells(amounts(now)))
-    rows.push(["", "change"] + cells(amounts(change)))
+pub fn comparison_list(comparisons: [Comparison]) -> Text {
+  var rows: List<List<Text>> = [["Picker", ""] + headings(amounts(Pay {}))]
+  for comparison in comparisons {
+    rows.push([comparison.picker, "older"] + cells(amounts(comparison.older)))
+    rows.push(["", "new"] + cells(amounts(comparison.now)))
+    rows.push(["", "change"] + cells(amounts(comparison.change())))
   }
 
   columns(rows, 2)
@@ -150,5 +143,5 @@ pub fn shortfall_list(balances: [Balance]) -> Text {
 }
 
 fn owed_cells(balances: [Balance]) -> List<Text> {
-  ["{shortfalls.owed(balances)}", "{balances.sum(balance => balance.below_guarantee())}"]
+  ["{shortfalls.owed(balances)}", "{shortfalls.below_guarantee(balances)}"]
 }

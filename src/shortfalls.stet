@@ -46,6 +46,10 @@ pub fn owed(balances: [Balance]) -> Money {
   total
 }
 
+pub fn below_guarantee(balances: [Balance]) -> Money {
+  balances.sum(balance => balance.below_guarantee())
+}
+
 pub spec fn cents_paid(picker: Str, balances: [Balance]) -> Int {
   balances.sum(balance => if balance.now.picker == picker { balance.paid.units } else { 0 })
 }
