@@ -61,7 +61,6 @@ proof fn one_crew_suffices(work: [Work], bin: Bin, date: Date, shifts: [Shift]) 
       any part in work { part.picker == shift.picker }
     }
   } by {
-    minutes_need_a_shift(bin, shift.picker, date, shifts)
     own_shifts_suffice(bin, shift.picker, date, shifts)
   }
 
