@@ -302,10 +302,10 @@ These jobs have tests, but no proof:
   `compare`, the totals of Below guarantee, a payslip's list of guarantees, the order of the rows,
   and printing each amount in its place.
 
-A few things are neither proved nor left to the tests, but are checked on every call. Python's
-amounts have to be whole cents and in range. An older run has to have an answer for every picker, and
-a total that isn't too large to hold. One that's divided has to have paid at least its periods' bins
-and breaks.
+Since nothing is proved about the older module, its answers are checked on every call. Its amounts
+have to be whole cents and in range. A run has to have an answer for every picker, and a total that
+isn't too large to hold. One that's divided has to have paid at least its periods' bins and breaks.
+If any of those checks fails, the command exits with 4.
 
 ### How it's tested
 `stet test --scripts` runs the tests. Each module's are beside it in src/, those of the whole command
